@@ -2,3 +2,10 @@
 // tests.
 
 pub module
+
+import ./signatures
+
+pub type Type = signatures.Type
+pub type Function = signatures.Function
+pub type Signature = signatures.Signature
+pub type SignatureError = signatures.SignatureError

@@ -1,0 +1,37 @@
+const number = Type { name: "Int", variables: ["x", "y"] }
+
+fn constant(name: Str) -> Function { Function { name, returns: "Int" } }
+
+test "variables keep their order and know their types" {
+  signature =
+    Signature([number, Type { name: "Bool" }, Type { name: "List", variables: ["xs"] }], [])
+  expect signature.variables.map(each => "{each.name}: {each.type_name}")
+    == ["x: Int", "y: Int", "xs: List"]
+}
+
+test "a function can only use types that are described" {
+  expect Signature(
+    [number],
+    [Function { name: "f", takes: ["Int", "List"], returns: "Int" }],
+  ) fails :unknown_type("List")
+
+  expect Signature([number], [Function { name: "f", returns: "int" }]) fails :unknown_type("int")
+}
+
+test "a name means one thing" {
+  expect Signature([number, Type { name: "Int" }], []) fails :duplicate_type("Int")
+  expect Signature([number], [constant("0"), constant("0")]) fails :duplicate_name("0")
+  expect Signature([number], [constant("x")]) fails :duplicate_name("x")
+  expect Signature([number, Type { name: "Size", variables: ["y"] }], []) fails :duplicate_name("y")
+}
+
+test "a name that couldn't be read back is refused" {
+  name = each("", "=", "#", "a b", "a\nb", "f(", ")", "a,b")
+  expect Signature([number], [constant(name)]) fails :unwritable_name(_)
+  expect Signature([Type { name: "Int", variables: [name] }], []) fails :unwritable_name(_)
+}
+
+test "any other name is allowed" {
+  name = each("==", "[]", "-1", "Shape.area", "größe", "∪", "Int")
+  expect Signature([number], [constant(name)]).functions == [constant(name)]
+}
