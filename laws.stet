@@ -3,9 +3,12 @@
 
 pub module
 
+import ./expressions
 import ./signatures
 
 pub type Type = signatures.Type
 pub type Function = signatures.Function
 pub type Signature = signatures.Signature
 pub type SignatureError = signatures.SignatureError
+pub type Expression = expressions.Expression
+pub type Law = expressions.Law

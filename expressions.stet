@@ -1,0 +1,63 @@
+// Expressions, the laws that equate them, and how both are written.
+
+import unicode
+
+// A constant is a call with no arguments.
+pub type Expression = variable(Text) | call(Text, List<Expression>)
+
+// Says that two expressions of one type are the same for all values of their variables. If
+// `may_fail` is set, they may instead both fail.
+pub data Law { type_name: Text, left: Expression, right: Expression, may_fail: Bool = false }
+
+// Counts each use of a variable or a function.
+pub fn Expression.symbol_count(self) -> Int {
+  match self {
+    :variable(_) => 1
+    :call(_, arguments) => 1 + arguments.sum(argument => argument.symbol_count())
+  }
+}
+
+// Returns the names of a law's variables, in the order that a reader meets them.
+pub fn Law.variables(self) -> List<Text> {
+  var names = List<Text>()
+  @left.collect_variables(edit names)
+  @right.collect_variables(edit names)
+  names
+}
+
+fn Expression.collect_variables(self, edit names: List<Text>) {
+  match self {
+    :variable(name) => _ = names.push_unique(name)
+    :call(_, arguments) => for argument in arguments { argument.collect_variables(edit names) }
+  }
+}
+
+// A function of two arguments is written between them if its name is all symbols, as `++` is.
+internal fn is_operator(name: Str) -> Bool {
+  not name.is_empty() and name.chars.all(unicode.is_punctuation_or_symbol)
+}
+
+pub Expression is Shown {
+  fn text(self) -> Text {
+    match self {
+      :variable(name) => name
+      :call(name, []) => name
+      :call(name, [left, right]) if is_operator(name) => "{operand(left)} {name} {operand(right)}"
+      :call(name, arguments) => "{name}({arguments.map(argument => "{argument}").join(", ")})"
+    }
+  }
+}
+
+// Operators have no precedence, so one that's inside another gets parentheses.
+fn operand(expression: Expression) -> Text {
+  match expression {
+    :call(name, [_, _]) if is_operator(name) => "({expression})"
+    else => "{expression}"
+  }
+}
+
+pub Law is Shown {
+  fn text(self) -> Text {
+    "{@left} = {@right}{if @may_fail { " unless both fail" } else { "" }}"
+  }
+}
