@@ -4,6 +4,7 @@
 pub module
 
 import ./expressions
+import ./reading
 import ./signatures
 
 pub type Type = signatures.Type
@@ -12,3 +13,4 @@ pub type Signature = signatures.Signature
 pub type SignatureError = signatures.SignatureError
 pub type Expression = expressions.Expression
 pub type Law = expressions.Law
+pub type LawError = reading.LawError

@@ -60,3 +60,11 @@ fn reserve_name(edit names: Set<Text>, name: Str) fails SignatureError {
 }
 
 internal fn is_name_char(c: Char) -> Bool { not c.is_space() and c is not '(' | ')' | ',' }
+
+internal fn Signature.variable(self, name: Str) -> read Variable? {
+  @variables.first_where(variable => variable.name == name)
+}
+
+internal fn Signature.function(self, name: Str) -> read Function? {
+  @functions.first_where(function => function.name == name)
+}

@@ -1,0 +1,133 @@
+// Reads laws back from the text that they print as, and checks their types.
+
+import scan
+import ./expressions { Expression, Law, is_operator }
+import ./signatures { Signature, is_name_char }
+
+// Work on an expression is recursive, so its depth has to be limited to protect the stack.
+internal const deepest_nesting = 100
+
+// A law that can't be read, or that doesn't fit the signature.
+pub data LawError { law: Text, problem: Text }
+
+LawError is Shown {
+  fn text(self) -> Text { "`{@law}`: {@problem}" }
+}
+
+type Misfit { problem: Text }
+
+// Reads one law from each line that isn't blank or a comment, which begins with `# `.
+internal fn parse_laws(signature: Signature, text: Str) -> List<Law> fails LawError {
+  var laws = List<Law>()
+  for line in text.lines() {
+    if line.words().first() is none or line.words().first() == "#" { continue }
+    laws.push(parse_law(signature, line.trim()))
+  }
+
+  laws
+}
+
+internal fn parse_law(signature: Signature, text: Str) -> Law fails LawError {
+  var input = scan.new(text)
+  law = read_law(signature, edit input) catch e {
+    problem = match e {
+      scan.ParseError(error) => "{error.message} at column {error.column}"
+      Misfit(misfit) => misfit.problem
+      TooDeep(_) => "it's nested more than {deepest_nesting} deep"
+    }
+
+    fail LawError { law: text, problem }
+  }
+
+  check_law(signature, law)
+  law
+}
+
+// Fails unless both sides are well typed, and have the law's type.
+internal fn check_law(signature: Signature, law: Law) fails LawError {
+  {
+    expect_type(signature, law.left, law.type_name)
+    expect_type(signature, law.right, law.type_name)
+  } catch misfit {
+    fail LawError { law: "{law}", problem: misfit.problem }
+  }
+}
+
+fn expect_type(signature: Signature, expression: Expression, expected: Str) fails Misfit {
+  actual = type_of(signature, expression)
+  if actual != expected {
+    fail Misfit { problem: "`{expression}` has the type {actual}, and not {expected}" }
+  }
+}
+
+fn type_of(signature: Signature, expression: Expression) -> Text fails Misfit {
+  match expression {
+    :variable(name) => {
+      variable = signature.variable(name) else fail Misfit { problem: "`{name}` isn't a variable" }
+      variable.type_name
+    }
+    :call(name, arguments) => {
+      function = signature.function(name) else fail Misfit { problem: "`{name}` isn't described" }
+      if arguments.size != function.takes.size {
+        count = function.takes.size.with_noun("argument", "arguments")
+        fail Misfit { problem: "`{name}` takes {count}" }
+      }
+
+      for at, argument in arguments { expect_type(signature, argument, function.takes[at]) }
+      function.returns
+    }
+  }
+}
+
+// law = expression "=" expression ["unless both fail"]
+fn read_law(signature: Signature, edit input: scan.Scanner) -> Law {
+  left = read_expression(signature, edit input)
+  if not eat_name(edit input, "=") { fail input.error("expected `=`") }
+  right = read_expression(signature, edit input)
+  may_fail = input.eat_token("unless both fail")
+  if input.skip_to_token() is not none { fail input.error("expected the law to end") }
+  Law { type_name: type_of(signature, left), left, right, may_fail }
+}
+
+// expression = operand [operator operand]
+fn read_expression(signature: Signature, edit input: scan.Scanner) -> Expression {
+  left = read_operand(signature, edit input)
+  name = next_name(input)
+  if name == "=" or not is_operator(name) { return left }
+  _ = input.eat_token(name)
+  :call(name, [left, read_operand(signature, edit input)])
+}
+
+// operand = "(" expression ")" | name ["(" expression {"," expression} ")"]
+fn read_operand(signature: Signature, edit input: scan.Scanner) -> Expression {
+  max_depth deepest_nesting
+
+  if input.eat_token("(") {
+    inner = read_expression(signature, edit input)
+    input.expect_token(")")
+    return inner
+  }
+
+  name = next_name(input)
+  if name is "" | "=" { fail input.error("expected an expression") }
+  _ = input.eat_token(name)
+  if not input.eat_token("(") {
+    return if signature.variable(name) is none { :call(name, []) } else { :variable(name) }
+  }
+
+  var arguments: List<Expression> = [read_expression(signature, edit input)]
+  while input.eat_token(",") { arguments.push(read_expression(signature, edit input)) }
+  input.expect_token(")")
+  :call(name, arguments)
+}
+
+// Returns the name that comes next, which may be empty, and doesn't consume it.
+fn next_name(input: scan.Scanner) -> Text {
+  var ahead = copy input
+  _ = ahead.skip_to_token()
+  ahead.eat_chars_while(is_name_char)
+}
+
+fn eat_name(edit input: scan.Scanner, name: Str) -> Bool {
+  next_name(input) == name and input.eat_token(name)
+}
