@@ -6,6 +6,7 @@ pub module
 import ./expressions
 import ./reading
 import ./signatures
+import ./trials
 
 pub type Type = signatures.Type
 pub type Function = signatures.Function
@@ -14,3 +15,40 @@ pub type SignatureError = signatures.SignatureError
 pub type Expression = expressions.Expression
 pub type Law = expressions.Law
 pub type LawError = reading.LawError
+pub trait Subject = trials.Subject
+pub type TrialCount = trials.TrialCount
+pub type Verdict<Value> = trials.Verdict<Value>
+pub type Counterexample<Value> = trials.Counterexample<Value>
+
+// Your code, its description, and the generated values that laws are tried on.
+pub type Lab<S: Subject> { signature: Signature, trials: trials.Trials<S> }
+
+// Draws the trials. `generate` is given a type's name, and returns a value of that type from your
+// own random numbers. It's called once for each variable of each trial, in the signature's order.
+pub fn Lab.new(
+  take signature: Signature,
+  take subject: S,
+  generate: fn(Str) -> S.Value,
+  trial_count: TrialCount = 200,
+) -> Lab<S> {
+  Lab { trials: trials.Trials.new(signature, subject, generate, trial_count), signature }
+}
+
+// Reads a law from the text that it prints as.
+pub fn Lab.parse(self, text: Str) -> Law fails LawError { reading.parse_law(@signature, text) }
+
+// Tries a law on every trial, and shows the first that breaks it. Fails if the law doesn't fit the
+// signature, as when one of its functions has been removed.
+pub fn Lab.replay(self, law: Law) -> Verdict<S.Value> fails LawError {
+  reading.check_law(@signature, law)
+  @trials.judge(law)
+}
+
+// Replays the law on each line, and returns a counterexample for each one that's broken. Skips
+// blank lines, and comments, which begin with `# `.
+pub fn Lab.replay_all(self, text: Str) -> List<Counterexample<S.Value>> fails LawError {
+  reading.parse_laws(@signature, text).filter_map(law => match @trials.judge(law) {
+    :passed => none
+    :broken(counterexample) => counterexample
+  })
+}

@@ -1,0 +1,72 @@
+import laws { Lab, Law, LawError }
+import ./subjects { Numbers, Value, lab_of, signature_of }
+
+// A lab whose trials give x these values, and every other variable a zero or an empty list.
+fn lab_with_x(names: Str, xs: [Int]) -> Lab<Numbers> {
+  var calls = 0
+  Lab(signature_of(names), Numbers {}, type_name => {
+    calls += 1
+    if type_name == "List" { return Value.list([]) }
+    :number(if calls % 6 == 1 { xs[calls / 6] } else { 0 })
+  }, xs.size)
+}
+
+fn complaints(lab: Lab<Numbers>, text: Str) -> List<Text> { lab.replay_all(text).map(e => "{e}") }
+
+test "a law passes until the code changes, and then shows values that break it" (seed: Int) {
+  law = lab_of("reverse").parse("reverse(reverse(xs)) = xs")
+  expect lab_of("reverse", seed: seed).replay(law) == :passed
+
+  :broken(found) = lab_of("reverse", :reverse_sorts, seed).replay(law) else panic("it passed")
+  expect found.law == law and found.values.keys() == ["xs"]
+  :list(xs) = found.values["xs"] else panic("xs isn't a list")
+  expect not xs.is_sorted() and found.left == :list(xs.sorted()) and found.right == :list(xs)
+}
+
+test "one trial is enough to break a law, wherever it comes" {
+  var xs = List.filled(5, 1)
+  expect complaints(lab_with_x("*", xs), "x * x = x") == []
+  xs[each(0..5)] = 3
+  expect complaints(lab_with_x("*", xs), "x * x = x") == [
+    "x * x = x is broken when x = number(3): the left gives number(9), and the right gives number(3)",
+  ]
+}
+
+test "each broken law is shown, with the first trial that breaks it" {
+  expect complaints(lab_with_x("+ 0 1", [0, 2, 3]), "0 = 1\nx + 0 = x\ny = x") == [
+    "0 = 1 is broken: the left gives number(0), and the right gives number(1)",
+    "y = x is broken when y = number(0), x = number(2): the left gives number(0), and the right gives number(2)",
+  ]
+}
+
+test "a failure on one side breaks any law" {
+  lab = lab_with_x("/ 1", [4, 0])
+  law = lab.parse(each("x / x = 1", "x / x = 1 unless both fail"))
+  :broken(found) = lab.replay(law) else panic("it passed")
+  expect found.values["x"] == :number(0) and found.left is none and found.right == :number(1)
+  expect lab.replay(Law { ..law, left: law.right, right: law.left }) is :broken(_)
+}
+
+test "a failure on both sides breaks a law unless it allows for that" {
+  expect complaints(lab_of("+"), "x + y = y + x") == []
+  :broken(found) = lab_of("+", :sum_fails_on_zero).replay(lab_of("+").parse("x + y = y + x"))
+    else panic("it passed")
+
+  expect found.left is none and found.right is none
+  expect complaints(lab_of("+", :sum_fails_on_zero), "x + y = y + x unless both fail") == []
+}
+
+test "code that always fails doesn't pass" {
+  law = "x / x = (x + x) / (x + x) unless both fail"
+  expect complaints(lab_of("+ /"), law) == []
+  [complaint] = complaints(lab_of("+ /", :division_always_fails), law) else panic("it passed")
+  expect complaint.ends_with("the left fails, and the right fails")
+}
+
+test "a law that no longer fits the signature is refused" {
+  law = lab_of("sort").parse("sort(sort(xs)) = sort(xs)")
+  expect lab_of("reverse").replay(law) fails LawError { problem: "`sort` isn't described", .. }
+  expect lab_of("reverse").replay_all("{law}") fails LawError { .. }
+  expect lab_of("sort").replay(Law { ..law, right: :variable("ws") }) fails LawError { .. }
+  expect lab_of("sort").replay(Law { ..law, right: :variable("x") }) fails LawError { .. }
+}

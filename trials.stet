@@ -1,0 +1,93 @@
+// Runs expressions and laws on generated values.
+
+import ./expressions { Expression, Law }
+import ./signatures { Signature }
+
+// The code whose laws are wanted. It can't use ports, so a call always gives the same answer.
+pub trait Subject: Owned {
+  // Holds a value of any type in the signature. It's usually a variant.
+  type Value: Copy + Owned
+
+  // Calls the signature's function of this name, with arguments of the types that it takes. Returns
+  // none if the function fails, or isn't defined for them.
+  evaluate(self, name: Str, arguments: [Self.Value]) -> Self.Value? uses nothing
+
+  // Says whether two values of one type count as the same.
+  is_same(self, a: Self.Value, b: Self.Value) -> Bool uses nothing
+}
+
+// With no trials, every law would pass.
+pub type TrialCount = Int where it >= 1
+
+// A subject, and for each trial a value for every variable.
+internal type Trials<S: Subject> {
+  internal readonly subject: S,
+  internal readonly values: List<Map<Text, S.Value>>,
+} where values.size >= 1
+
+pub type Verdict<Value> = passed | broken(Counterexample<Value>)
+
+// Values of a law's variables that break it, and what each side gave, which is none if it failed.
+pub data Counterexample<Value> { law: Law, values: Map<Text, Value>, left: Value?, right: Value? }
+
+pub Counterexample<Value: Shown> is Shown {
+  fn text(self) -> Text {
+    values = @values.map((name, value) => "{name} = {value}").join(", ")
+    place = if @values.is_empty() { "" } else { " when {values}" }
+    "{@law} is broken{place}: the left {described(@left)}, and the right {described(@right)}"
+  }
+}
+
+fn described<Value: Shown>(outcome: Value?) -> Text {
+  if outcome is some(value) { "gives {value}" } else { "fails" }
+}
+
+// Every variable gets a value whether or not a law uses it, so that the same random numbers give a
+// replay the same trials as they gave the search.
+internal fn Trials.new(
+  signature: Signature,
+  take subject: S,
+  generate: fn(Str) -> S.Value,
+  count: TrialCount,
+) -> Trials<S> {
+  values = List.filled_by(count, _ => {
+    Map.of(signature.variables, variable => (variable.name, generate(variable.type_name)))
+  })
+
+  Trials { subject, values }
+}
+
+// Returns none if any call in the expression fails.
+internal fn Trials.outcome(self, expression: Expression, trial: Int) -> S.Value? {
+  match expression {
+    :variable(name) => @values[trial][name]
+    :call(name, arguments) => {
+      var values = List<S.Value>()
+      for argument in arguments { values.push(try @outcome(argument, trial)) }
+      @subject.evaluate(name, values)
+    }
+  }
+}
+
+internal fn Trials.judge(self, law: Law) -> Verdict<S.Value> {
+  var has_succeeded = false
+  for trial in 0..@values.size {
+    match (@outcome(law.left, trial), @outcome(law.right, trial)) {
+      (some(left), some(right)) if @subject.is_same(left, right) => has_succeeded = true
+      (none, none) if law.may_fail => {}
+      else => return :broken(@counterexample(law, trial))
+    }
+  }
+
+  // Code that has begun to fail on everything mustn't pass.
+  if has_succeeded { :passed } else { :broken(@counterexample(law, 0)) }
+}
+
+fn Trials.counterexample(self, law: Law, trial: Int) -> Counterexample<S.Value> {
+  Counterexample {
+    law,
+    values: Map.of(law.variables(), name => (name, @values[trial][name])),
+    left: @outcome(law.left, trial),
+    right: @outcome(law.right, trial),
+  }
+}
