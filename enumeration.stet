@@ -1,0 +1,100 @@
+// Lists well-typed expressions a size at a time, building each from smaller ones that were kept.
+
+import ./expressions { Expression }
+import ./signatures { Signature }
+
+// The position of a node in a Catalog.
+internal type Id = Size
+
+// The top of an expression, whose arguments are in a Catalog.
+internal type Node = variable(Text) | call(Text, List<Id>)
+
+internal data Candidate { node: Node, type_name: Text, symbol_count: Int }
+
+// The expressions that larger ones may be built from.
+internal type Catalog {
+  internal readonly nodes: List<Node> = [],
+  // The ids for each type and symbol count. No list is empty.
+  shelves: Map<Text, Map<Int, List<Id>>> = Map(),
+}
+
+internal fn Catalog.new() -> Catalog { Catalog {} }
+
+internal fn Catalog.keep(edit self, candidate: Candidate) -> Id {
+  id = @nodes.size
+  @nodes.push(candidate.node)
+  edit shelf = @shelves.get_or_insert(candidate.type_name, Map())
+  shelf.get_or_insert(candidate.symbol_count, []).push(id)
+  id
+}
+
+internal fn Catalog.expression(self, node: Node) -> Expression {
+  match node {
+    :variable(name) => :variable(name)
+    :call(name, arguments) => :call(name, arguments.map(id => @expression(@nodes[id])))
+  }
+}
+
+// Returns the first `limit` candidates that have this many symbols. It does no work for the rest,
+// which may be too many to count.
+internal fn Catalog.candidates(
+  self,
+  signature: Signature,
+  symbol_count: Int,
+  limit: Size,
+) -> List<Candidate> {
+  var found = List<Candidate>()
+  if symbol_count == 1 {
+    for variable in signature.variables.first_items(limit) {
+      node = Node.variable(variable.name)
+      found.push(Candidate { node, type_name: variable.type_name, symbol_count })
+    }
+  }
+
+  for function in signature.functions {
+    for arguments in take @argument_lists(function.takes, symbol_count - 1, limit - found.size) {
+      node = Node.call(function.name, arguments)
+      found.push(Candidate { node, type_name: function.returns, symbol_count })
+    }
+  }
+
+  found
+}
+
+// Returns the first `limit` ways to fill these parameters with exactly `total` symbols.
+fn Catalog.argument_lists(self, types: [Text], total: Int, limit: Size) -> List<List<Id>> {
+  // Ruling out dead ends first keeps the work in proportion to what's returned.
+  if limit == 0 or not @can_fill(types, total) { return [] }
+  [first_type, ..] = types else return [[]]
+
+  var lists = List<List<Id>>()
+  for symbol_count, ids in @shelves[first_type] {
+    rests = @argument_lists(types[1..], total - symbol_count, limit - lists.size)
+    if rests.is_empty() { continue }
+    for id in ids {
+      for rest in rests {
+        lists.push([id] + rest)
+        if lists.size == limit { return lists }
+      }
+    }
+  }
+
+  lists
+}
+
+fn Catalog.can_fill(self, types: [Text], total: Int) -> Bool {
+  var sums = Set.of([0])
+  for type_name in types {
+    shelf = @shelves.get(type_name) else return false
+    var longer = Set<Int>()
+    for sum in sums {
+      for symbol_count, _ in shelf {
+        if sum + symbol_count <= total { longer.add(sum + symbol_count) }
+      }
+    }
+
+    sums = longer
+  }
+
+  sums.has(total)
+}
