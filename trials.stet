@@ -14,6 +14,10 @@ pub trait Subject: Owned {
 
   // Says whether two values of one type count as the same.
   is_same(self, a: Self.Value, b: Self.Value) -> Bool uses nothing
+
+  // An optional hash, which speeds up a search that meets many different values. Values that count
+  // as the same must have the same fingerprint, or some laws will be missed.
+  fingerprint(self, _value: Self.Value) -> u64 uses nothing { 0 }
 }
 
 // With no trials, every law would pass.

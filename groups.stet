@@ -1,0 +1,147 @@
+// Groups expressions by how they behave on the trials.
+//
+// Only the first expression of each group is kept. Each type has a decision tree over the trials,
+// so a new expression is run on just enough of them to tell it from the others, and then is
+// compared in full with at most one.
+
+import ./enumeration { Candidate, Catalog, Id, Node }
+import ./trials { Subject, Trials }
+
+internal type Groups<S: Subject> {
+  internal readonly catalog: Catalog,
+  // What a kept expression gives on each trial. Most are never used as arguments, so this is only
+  // filled in when one is.
+  remembered: Map<Id, List<S.Value?>>,
+  decisions: List<Decision<S.Value>>,
+  // The position in `decisions` where each type's tree starts.
+  roots: Map<Text, Size>,
+}
+
+// A fork has a branch for each outcome of its trial, filed by fingerprint.
+type Decision<Value> = group(Id) | fork(Size, Map<u64, List<Branch<Value>>>)
+type Branch<Value> { outcome: Value?, next: Size }
+
+internal type Placement = first_of_its_kind | same_as(Id) | fails_too_often
+
+internal fn Groups.new() -> Groups<S> {
+  Groups { catalog: Catalog(), remembered: Map(), decisions: [], roots: Map() }
+}
+
+// Finds a candidate's group, or keeps it as the first of a new one. One that succeeds on too few
+// trials is dropped, since anything that's built from it would fail at least as often.
+internal fn Groups.place(
+  edit self,
+  trials: Trials<S>,
+  candidate: Candidate,
+  needed_successes: Int,
+) -> Placement {
+  node = candidate.node
+  if node is :call(_, arguments) {
+    for id in arguments { @remember(trials, id) }
+  }
+
+  if not @succeeds_often(trials, node, needed_successes) { return :fails_too_often }
+  var at = @roots.get(candidate.type_name) else {
+    @roots[candidate.type_name] = @start_group(candidate)
+    return :first_of_its_kind
+  }
+
+  loop {
+    match @decisions[at] {
+      :group(id) => {
+        trial = @first_difference(trials, node, id) else return :same_as(id)
+        @split(trials, at, id, trial)
+      }
+      :fork(trial, branches) => {
+        outcome = @outcome(trials, node, trial)
+        at = follow(trials.subject, branches, outcome) else {
+          @add_branch(trials.subject, at, outcome, @start_group(candidate))
+          return :first_of_its_kind
+        }
+      }
+    }
+  }
+}
+
+fn Groups.start_group(edit self, candidate: Candidate) -> Size {
+  @decisions.push(:group(@catalog.keep(candidate)))
+  @decisions.size - 1
+}
+
+// Puts a fork in a group's place, with the group as its only branch.
+fn Groups.split(edit self, trials: Trials<S>, at: Size, id: Id, trial: Size) {
+  @decisions[at] = :fork(trial, Map())
+  @decisions.push(:group(id))
+  @add_branch(trials.subject, at, @outcome(trials, @catalog.nodes[id], trial), @decisions.size - 1)
+}
+
+fn Groups.add_branch(edit self, subject: S, at: Size, take outcome: S.Value?, next: Size) {
+  :fork(_, branches) = edit @decisions[at] else panic("only a fork has branches")
+  branches.get_or_insert(fingerprint(subject, outcome), []).push(Branch { outcome, next })
+}
+
+fn follow<S: Subject>(
+  subject: S,
+  branches: Map<u64, List<Branch<S.Value>>>,
+  outcome: S.Value?,
+) -> Size? {
+  similar = try branches.get(fingerprint(subject, outcome))
+  similar.first_where(branch => are_alike(subject, outcome, branch.outcome))?.next
+}
+
+fn fingerprint<S: Subject>(subject: S, outcome: S.Value?) -> u64 {
+  if outcome is some(value) { subject.fingerprint(value) } else { 0 }
+}
+
+fn are_alike<S: Subject>(subject: S, a: S.Value?, b: S.Value?) -> Bool {
+  match (a, b) {
+    (some(left), some(right)) => subject.is_same(left, right)
+    (none, none) => true
+    else => false
+  }
+}
+
+fn Groups.first_difference(self, trials: Trials<S>, node: Node, id: Id) -> Size? {
+  known = @remembered.get(id)
+  for trial in 0..trials.values.size {
+    outcome = @outcome(trials, node, trial)
+    is_alike = if known is some(outcomes) {
+      are_alike(trials.subject, outcome, outcomes[trial])
+    } else {
+      are_alike(trials.subject, outcome, @outcome(trials, @catalog.nodes[id], trial))
+    }
+
+    if not is_alike { return trial }
+  }
+
+  none
+}
+
+fn Groups.succeeds_often(self, trials: Trials<S>, node: Node, needed: Int) -> Bool {
+  var successes = 0
+  for trial in 0..trials.values.size {
+    if @outcome(trials, node, trial) is not none { successes += 1 }
+    if successes >= needed { return true }
+  }
+
+  false
+}
+
+fn Groups.remember(edit self, trials: Trials<S>, id: Id) {
+  if @remembered.has(id) { return }
+  outcomes =
+    List.filled_by(trials.values.size, trial => @outcome(trials, @catalog.nodes[id], trial))
+  @remembered[id] = outcomes
+}
+
+// Makes at most one call of the evaluator, since a node's arguments have been remembered.
+fn Groups.outcome(self, trials: Trials<S>, node: Node, trial: Int) -> S.Value? {
+  match node {
+    :variable(name) => trials.values[trial][name]
+    :call(name, arguments) => {
+      var values = List<S.Value>()
+      for id in arguments { values.push(try @remembered[id][trial]) }
+      trials.subject.evaluate(name, values)
+    }
+  }
+}

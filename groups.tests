@@ -1,0 +1,53 @@
+import random
+import ./signatures { Function, Signature, Type }
+
+// Arithmetic modulo 5, where dividing by zero fails. A fingerprint is the value modulo `buckets`.
+data Clockwork { buckets: Int }
+
+Clockwork is Subject {
+  fn evaluate(self, name: Str, arguments: [Int]) -> Int? {
+    match (name, arguments) {
+      ("0", []) => 0
+      ("+", [x, y]) => (x + y) % 5
+      ("/", [x, y]) => try x.checked_div(y)
+      else => panic("{name} can't take {arguments}")
+    }
+  }
+
+  fn is_same(self, a: Int, b: Int) -> Bool { a == b }
+  fn fingerprint(self, value: Int) -> u64 { u64(value % @buckets) }
+}
+
+test "groups agree with running every expression on every trial" {
+  signature = Signature(
+    [Type { name: "Int", variables: ["x", "y"] }],
+    [
+      Function { name: "0", returns: "Int" },
+      Function { name: "+", takes: ["Int", "Int"], returns: "Int" },
+      Function { name: "/", takes: ["Int", "Int"], returns: "Int" },
+    ],
+  )
+
+  var rng = random.new(each(1, 2))
+  trial_count = each(1, 4, 30)
+  needed = trial_count.ceil_div(2)
+  trials = Trials(signature, Clockwork { buckets: each(1, 2, 5) }, _ => rng.below(5), trial_count)
+  var groups = Groups<Clockwork>.new(), behaviours = List<List<Int?>>()
+  for size in 1..=7 {
+    for candidate in groups.catalog.candidates(signature, size, 100_000) {
+      expression = groups.catalog.expression(candidate.node)
+      behaviour = List.filled_by(trial_count, trial => trials.outcome(expression, trial))
+      placement = groups.place(trials, candidate, needed)
+      if behaviour.count(outcome => outcome is not none) < needed {
+        expect placement == :fails_too_often
+      } else if behaviours.find(behaviour) is some(id) {
+        expect placement == :same_as(id)
+      } else {
+        expect placement == :first_of_its_kind
+        behaviours.push(behaviour)
+      }
+    }
+  }
+
+  expect groups.catalog.nodes.size == behaviours.size
+}
