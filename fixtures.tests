@@ -1,0 +1,24 @@
+// Lets a test write its laws as text.
+
+import ./expressions { Law }
+import ./reading
+import ./signatures { Function, Signature, Type }
+
+pub fn law(text: Str) -> Law {
+  signature = Signature(
+    [
+      Type { name: "Int", variables: ["x", "y", "z"] },
+      Type { name: "Unit", variables: ["u", "v"] },
+    ],
+    [
+      Function { name: "0", returns: "Int" },
+      Function { name: "-", takes: ["Int"], returns: "Int" },
+      Function { name: "+", takes: ["Int", "Int"], returns: "Int" },
+      Function { name: "*", takes: ["Int", "Int"], returns: "Int" },
+    ],
+  ) catch e {
+    panic("{e}")
+  }
+
+  reading.parse_law(signature, text) catch e { panic("{e}") }
+}

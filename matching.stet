@@ -1,0 +1,45 @@
+// Puts expressions in place of variables, and recognizes when that's been done.
+
+import ./expressions { Expression, Law }
+
+internal type Bindings = Map<Text, Expression>
+
+// Replaces each variable that has a binding, all at once.
+internal fn substitute(pattern: Expression, bindings: Bindings) -> Expression {
+  match pattern {
+    :variable(name) => bindings.get(name) else pattern
+    :call(name, arguments) => :call(name, arguments.map(argument => substitute(argument, bindings)))
+  }
+}
+
+// Adds the bindings that turn the pattern into the target, and returns false if none can.
+internal fn bind(pattern: Expression, target: Expression, edit bindings: Bindings) -> Bool {
+  match pattern {
+    :variable(name) => {
+      if bindings.get(name) is some(bound) { return bound == target }
+      bindings[name] = target
+      true
+    }
+    :call(name, patterns) => {
+      :call(target_name, targets) = target else return false
+      if name != target_name or patterns.size != targets.size { return false }
+      for at in 0..patterns.size {
+        if not bind(patterns[at], targets[at], edit bindings) { return false }
+      }
+
+      true
+    }
+  }
+}
+
+// Says whether a law is the general one, either way round, with expressions put in place of its
+// variables. The types matter because a law such as `a = b` would otherwise match every other.
+internal fn is_instance(law: Law, general: Law) -> Bool {
+  law.type_name == general.type_name
+    and (has_sides(general, law.left, law.right) or has_sides(general, law.right, law.left))
+}
+
+fn has_sides(general: Law, left: Expression, right: Expression) -> Bool {
+  var bindings = Bindings()
+  bind(general.left, left, edit bindings) and bind(general.right, right, edit bindings)
+}
