@@ -41,7 +41,7 @@ internal fn Catalog.candidates(
   self,
   signature: Signature,
   symbol_count: Int,
-  limit: Size,
+  limit: Int,
 ) -> List<Candidate> {
   var found = List<Candidate>()
   if symbol_count == 1 {
@@ -62,7 +62,7 @@ internal fn Catalog.candidates(
 }
 
 // Returns the first `limit` ways to fill these parameters with exactly `total` symbols.
-fn Catalog.argument_lists(self, types: [Text], total: Int, limit: Size) -> List<List<Id>> {
+fn Catalog.argument_lists(self, types: [Text], total: Int, limit: Int) -> List<List<Id>> {
   // Ruling out dead ends first keeps the work in proportion to what's returned.
   if limit == 0 or not @can_fill(types, total) { return [] }
   [first_type, ..] = types else return [[]]

@@ -5,6 +5,7 @@ pub module
 
 import ./expressions
 import ./reading
+import ./search
 import ./signatures
 import ./trials
 
@@ -19,6 +20,10 @@ pub trait Subject = trials.Subject
 pub type TrialCount = trials.TrialCount
 pub type Verdict<Value> = trials.Verdict<Value>
 pub type Counterexample<Value> = trials.Counterexample<Value>
+pub type SymbolCount = search.SymbolCount
+pub type Options = search.Options
+pub type Ending = search.Ending
+pub type Discovery = search.Discovery
 
 // Your code, its description, and the generated values that laws are tried on.
 pub type Lab<S: Subject> { signature: Signature, trials: trials.Trials<S> }
@@ -32,6 +37,11 @@ pub fn Lab.new(
   trial_count: TrialCount = 200,
 ) -> Lab<S> {
   Lab { trials: trials.Trials.new(signature, subject, generate, trial_count), signature }
+}
+
+// Searches for laws that pass every trial, smallest first.
+pub fn Lab.discover(self, options: Options = Options {}) -> Discovery {
+  search.discover(@signature, @trials, options)
 }
 
 // Reads a law from the text that it prints as.

@@ -73,6 +73,15 @@ internal fn Trials.outcome(self, expression: Expression, trial: Int) -> S.Value?
   }
 }
 
+internal fn Trials.successes(self, expression: Expression) -> Int {
+  var count = 0
+  for trial in 0..@values.size {
+    if @outcome(expression, trial) is not none { count += 1 }
+  }
+
+  count
+}
+
 internal fn Trials.judge(self, law: Law) -> Verdict<S.Value> {
   var has_succeeded = false
   for trial in 0..@values.size {

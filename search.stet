@@ -1,0 +1,110 @@
+// The search for laws: enumerate, group, prune and confirm, a size at a time.
+
+import ./expressions { Expression, Law }
+import ./groups { Groups }
+import ./matching { Bindings, is_instance, substitute }
+import ./pruning { Rules }
+import ./reading { deepest_nesting }
+import ./signatures { Signature }
+import ./trials { Subject, TrialCount, Trials }
+
+// A larger expression might be nested too deeply to be read back.
+pub type SymbolCount = Int where 1 <= it <= deepest_nesting
+
+pub data Options {
+  // The most symbols on either side of a law. `reverse(xs ++ ys)` has four.
+  max_size: SymbolCount = 7,
+  // The most expressions to try.
+  budget: Size = 100_000,
+  // An expression that sometimes fails has to succeed on this many trials to be in a law. With less
+  // evidence, its laws would often be coincidences.
+  min_successes: TrialCount = 10,
+  // How many expressions to rewrite in trying to derive a law from earlier ones. With 0, only
+  // direct instances of an earlier law are left out.
+  pruning_effort: Size = 100,
+}
+
+// `out_of_budget` holds the size that was being searched. Every smaller one was finished.
+pub type Ending = complete | out_of_budget(Int)
+
+pub data Discovery { laws: List<Law>, ending: Ending, expressions_tried: Size }
+
+// Prints a law on each line, as the text to keep. A search that was cut short says so in a comment.
+pub Discovery is Shown {
+  fn text(self) -> Text {
+    var lines = @laws.map(law => "{law}")
+    if @ending is :out_of_budget(size) {
+      lines.push("# The budget ran out at size {size}, so there may be more laws.")
+    }
+
+    lines.join("\n")
+  }
+}
+
+internal fn discover<S: Subject>(
+  signature: Signature,
+  trials: Trials<S>,
+  options: Options,
+) -> Discovery {
+  needed_successes = min(options.min_successes, trials.values.size)
+  var groups = Groups<S>.new(), laws = List<Law>(), rules = Rules(), tried = 0
+  for size in 1..=options.max_size {
+    // Asking for one more than can be afforded shows whether the budget is enough.
+    affordable = options.budget - tried
+    candidates = groups.catalog.candidates(signature, size, affordable + 1)
+    var proposals = Set<Law>()
+    for candidate in candidates.first_items(affordable) {
+      :same_as(id) = groups.place(trials, candidate, needed_successes) else continue
+      left = groups.catalog.expression(candidate.node)
+      right = groups.catalog.expression(groups.catalog.nodes[id])
+      proposals.add(renamed(signature, Law { type_name: candidate.type_name, left, right }))
+    }
+
+    for proposal in proposals.keys().sorted_by(preference) {
+      if laws.any(earlier => is_instance(proposal, earlier)) { continue }
+      if rules.imply(proposal, options.pruning_effort) { continue }
+      law = confirmed(proposal, trials, needed_successes) else continue
+      rules.learn(law)
+      laws.push(law)
+    }
+
+    if candidates.size > affordable {
+      return Discovery { laws, ending: :out_of_budget(size), expressions_tried: options.budget }
+    }
+
+    tried += candidates.size
+  }
+
+  Discovery { laws, ending: :complete, expressions_tried: tried }
+}
+
+// A proposal has to be tried again, because renaming gave its variables other values. If it doesn't
+// pass now, it only held before by chance.
+fn confirmed<S: Subject>(proposal: Law, trials: Trials<S>, needed_successes: Int) -> Law? {
+  successes = trials.successes(proposal.left)
+  law = Law { ..proposal, may_fail: successes < trials.values.size }
+  if successes >= needed_successes and trials.judge(law) is :passed { law } else { none }
+}
+
+// Renames variables so that each type's are met in the signature's order: x, then y, then z.
+fn renamed(signature: Signature, law: Law) -> Law {
+  var unused = copy signature.variables, bindings = Bindings()
+  for name in law.variables() {
+    variable = signature.variable(name) else panic("a proposal's variables are the signature's")
+    at = unused.find_where(other => other.type_name == variable.type_name)
+      else panic("a type has as many names as it has variables")
+
+    bindings[name] = :variable(unused.remove(at).name)
+  }
+
+  Law { ..law, left: substitute(law.left, bindings), right: substitute(law.right, bindings) }
+}
+
+// Orders the proposals of one size. General ones come first, so that their special cases are
+// pruned. Then come those with a short right side, and those whose sides have their variables in
+// the same order, as the usual form of associativity does.
+fn preference(law: Law) -> (Int, Int, Bool) {
+  variables = law.variables()
+  from_right = Law { ..law, left: law.right, right: law.left }.variables()
+  (-variables.size, law.right.symbol_count(), variables != from_right)
+}

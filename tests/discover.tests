@@ -1,0 +1,125 @@
+import laws { Function, Lab, Options, Signature, Subject, Type }
+import random
+import ./subjects { lab_of }
+
+fn laws_of(names: Str, max_size: Int) -> List<Text> {
+  lab_of(names).discover(Options { max_size }).laws.map(law => "{law}")
+}
+
+test "reversing a list twice gives it back" {
+  found = lab_of("reverse").discover()
+  expect "{found}" == "reverse(reverse(xs)) = xs" and found.ending == :complete
+}
+
+test "laws that follow from earlier ones are left out" {
+  expect laws_of("[] ++ reverse", 7) == [
+    "reverse([]) = []",
+    "xs ++ [] = xs",
+    "[] ++ xs = xs",
+    "reverse(reverse(xs)) = xs",
+    "(xs ++ ys) ++ zs = xs ++ (ys ++ zs)",
+    "reverse(xs) ++ reverse(ys) = reverse(ys ++ xs)",
+  ]
+
+  expect laws_of("0 +", 7) == ["x + y = y + x", "x + 0 = x", "(x + y) + z = x + (y + z)"]
+  expect laws_of("+ *", 7).has("(x * y) + (x * z) = x * (y + z)")
+}
+
+test "with no pruning effort, only instances are left out" {
+  found = lab_of("0 +").discover(Options { max_size: 3, pruning_effort: 0 })
+  expect "{found}" == "x + y = y + x\nx + 0 = x\n0 + x = x"
+}
+
+test "laws can relate several types" {
+  expect laws_of(":: first", 5) == ["first(x :: xs) = x"]
+  expect laws_of("sort length", 4) == ["sort(sort(xs)) = sort(xs)", "length(sort(xs)) = length(xs)"]
+}
+
+test "a law whose sides can fail says so" {
+  expect laws_of("++ first", 4) == ["first(xs ++ xs) = first(xs) unless both fail"]
+}
+
+test "expressions that always fail have no laws" {
+  expect lab_of("/ 0 1", :division_always_fails).discover().laws == []
+  expect laws_of("[] first", 7) == []
+}
+
+test "a law needs enough trials that succeed" {
+  lab = lab_of("++ first")
+  expect lab.discover(Options { max_size: 4, min_successes: 100 }).laws.size == 1
+  expect lab.discover(Options { max_size: 4, min_successes: 199 }).laws == []
+}
+
+test "a law that never fails needs no more trials than there are" {
+  found = lab_of("reverse").discover(Options { min_successes: 1000 })
+  expect "{found}" == "reverse(reverse(xs)) = xs"
+}
+
+test "the budget runs out only if an expression is left untried" {
+  // There are six variables, three reversed lists, and three that are reversed twice.
+  budget = each(0..=13)
+  found = lab_of("reverse").discover(Options { budget })
+  expect found.expressions_tried == min(budget, 12)
+  expect found.laws.size == if budget >= 10 { 1 } else { 0 }
+  expect found.ending == match budget {
+    0..=5 => :out_of_budget(1)
+    6..=8 => :out_of_budget(2)
+    9..=11 => :out_of_budget(3)
+    else => :complete
+  }
+}
+
+test "the text of a search that was cut short says so, and can be replayed" {
+  lab = lab_of("reverse")
+  text = "{lab.discover(Options { budget: 10 })}"
+  expect text.lines()
+    == ["reverse(reverse(xs)) = xs", "# The budget ran out at size 3, so there may be more laws."]
+
+  expect lab.replay_all(text) == [] and lab_of("reverse", :reverse_sorts).replay_all(text).size == 1
+}
+
+test "the largest options are safe" {
+  found = lab_of("reverse sort").discover(Options { max_size: 100, budget: 1 << 56 })
+  expect found.ending == :complete
+
+  // Sizes 1, 3 and 5 have 6, 18 and 144 expressions.
+  expect lab_of("+ *").discover(Options { max_size: 100, budget: 200 }).ending == :out_of_budget(7)
+}
+
+test "an empty signature has no laws" {
+  found = Lab(Signature([], []), Measures {}, _ => panic("nothing to generate")).discover()
+  expect found.laws == [] and found.ending == :complete and found.expressions_tried == 0
+}
+
+// Floats, which count as the same if they're close.
+data Measures {}
+
+Measures is Subject {
+  fn evaluate(self, name: Str, arguments: [F64]) -> F64? {
+    match (name, arguments) {
+      ("nudge", [x]) => x + 0.6
+      ("nan", [_]) => 0.0 / 0.0
+      else => panic("{name} can't take {arguments}")
+    }
+  }
+
+  fn is_same(self, a: F64, b: F64) -> Bool { (a - b).abs() < 1.0 }
+}
+
+fn measures_lab(name: Str, generate: fn(Str) -> F64, trial_count: Int) -> Lab<Measures> {
+  function = Function { name, takes: ["Length"], returns: "Length" }
+  signature = Signature([Type { name: "Length", variables: ["a", "b"] }], [function])
+  Lab(signature, Measures {}, generate, trial_count)
+}
+
+test "the user's comparison decides what's the same" {
+  var rng = random.new(1)
+  expect "{measures_lab("nudge", _ => 100.0 * rng.float(), 50).discover()}" == "nudge(a) = a"
+  expect measures_lab("nan", _ => 100.0 * rng.float(), 50).discover().laws == []
+}
+
+test "a law that only held for one variable's values isn't returned" {
+  // In the one trial, a is too large to be near anything, and `nudge(b) = b` holds.
+  var values: List<F64> = [0.0, F64.infinity()]
+  expect measures_lab("nudge", _ => values.pop() else panic("two values"), 1).discover().laws == []
+}
