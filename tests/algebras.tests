@@ -1,0 +1,246 @@
+// Checks the package's rules on small algebras whose functions are random tables. Nothing here uses
+// the package's own way of evaluating, matching or enumerating.
+
+import laws { Expression, Function, Lab, Law, Options, Signature, Subject, Type }
+import random
+
+// A value of the type named `sort`.
+data Element { sort: Text, number: Int }
+
+// Each function's results, by its arguments. It fails for those that are missing.
+data Algebra { tables: Map<Text, Map<List<Int>, Int>> }
+
+type Assignment = Map<Text, Element>
+
+const types: List<Type> = [
+  Type { name: "A", variables: ["x", "y"] },
+  Type { name: "B", variables: ["p", "q"] },
+]
+
+const functions: List<Function> = [
+  Function { name: "c", returns: "A" },
+  Function { name: "f", takes: ["A"], returns: "A" },
+  Function { name: "g", takes: ["A"], returns: "B" },
+  Function { name: "+", takes: ["A", "A"], returns: "A" },
+  Function { name: "h", takes: ["B", "A"], returns: "A" },
+]
+
+Algebra is Subject {
+  fn evaluate(self, name: Str, arguments: [Element]) -> Element? {
+    function = functions.first_where(each => each.name == name) else panic("there's no {name}")
+    if arguments.map(each => each.sort) != function.takes { panic("{name} was given a wrong type") }
+    number = try @tables[name].get(arguments.map(each => each.number))
+    Element { sort: function.returns, number }
+  }
+
+  fn is_same(self, a: Element, b: Element) -> Bool {
+    if a.sort != b.sort { panic("values of different types were compared") }
+    a.number == b.number
+  }
+}
+
+// Every list that has one number below each of these limits.
+fn tuples(limits: [Int]) -> List<List<Int>> {
+  [first, ..] = limits else return [[]]
+  tuples(limits[1..]).flat_map(rest => List.filled_by(first, n => [n] + rest))
+}
+
+fn random_algebra(sizes: Map<Text, Int>, failure_rate: F64, edit rng: random.Rng) -> Algebra {
+  var tables = Map<Text, Map<List<Int>, Int>>()
+  for function in functions {
+    edit results = tables.get_or_insert(function.name, Map())
+    for arguments in tuples(function.takes.map(sort => sizes[sort])) {
+      if not rng.chance(failure_rate) { results[arguments] = rng.below(sizes[function.returns]) }
+    }
+  }
+
+  Algebra { tables }
+}
+
+fn sizes_of(a: Int, b: Int) -> Map<Text, Int> { Map.of_pairs([(Text("A"), a), (Text("B"), b)]) }
+
+fn assignment(numbers: [Int]) -> Assignment {
+  var values = Assignment()
+  for described in types {
+    for name in described.variables {
+      values[name] = Element { sort: described.name, number: numbers[values.size] }
+    }
+  }
+
+  values
+}
+
+fn every_assignment(sizes: Map<Text, Int>) -> List<Assignment> {
+  tuples([sizes["A"], sizes["A"], sizes["B"], sizes["B"]]).map(numbers => assignment(numbers))
+}
+
+// A lab whose trials are exactly these.
+fn lab_of(algebra: Algebra, trials: [Assignment]) -> Lab<Algebra> {
+  var values = trials.flat_map(trial => trial.values()).reversed()
+  signature = Signature(types, functions) catch e { panic("{e}") }
+  Lab(signature, algebra, _ => values.pop() else panic("too many values were drawn"), trials.size)
+}
+
+fn value_of(expression: Expression, algebra: Algebra, values: Assignment) -> Element? {
+  match expression {
+    :variable(name) => values[name]
+    :call(name, arguments) => {
+      results = arguments.filter_map(argument => value_of(argument, algebra, values))
+      if results.size == arguments.size { algebra.evaluate(name, results) } else { none }
+    }
+  }
+}
+
+fn agrees(law: Law, algebra: Algebra, values: Assignment) -> Bool {
+  left = value_of(law.left, algebra, values)
+  left == value_of(law.right, algebra, values) and (law.may_fail or left is not none)
+}
+
+// Lists what each use of a variable has to stand for. Returns none if the functions don't line up.
+fn demands(pattern: Expression, target: Expression) -> List<(Text, Expression)>? {
+  match (pattern, target) {
+    (:variable(name), _) => [(name, target)]
+    (:call(name, patterns), :call(other, targets)) if name == other => {
+      var all = List<(Text, Expression)>()
+      for at, part in patterns { all.append(try demands(part, targets[at])) }
+      all
+    }
+    else => none
+  }
+}
+
+fn is_special_case(law: Law, general: Law) -> Bool {
+  pattern = Expression.call(general.type_name, [general.left, general.right])
+  [(law.left, law.right), (law.right, law.left)].any(((a, b)) => {
+    needs = demands(pattern, :call(law.type_name, [a, b])) else return false
+    needs.all(one => needs.all(other => one.0 != other.0 or one.1 == other.1))
+  })
+}
+
+type Few = Int where 1 <= it <= 3
+
+// A search of a random algebra, on random trials.
+data Case { seed: u32, a: Few, b: Few, is_partial: Bool, trials: Few, is_pruned: Bool, budget: u8? }
+
+fn Case.setting(self) -> (Algebra, List<Assignment>) {
+  var rng = random.new(@seed)
+  algebra = random_algebra(sizes_of(@a, @b), if @is_partial { 0.2 } else { 0.0 }, edit rng)
+  (algebra, rng.sample(every_assignment(sizes_of(@a, @b)), @trials.pow(3)))
+}
+
+fn Case.options(self) -> Options {
+  budget = if @budget is some(n) { Int(n) } else { 100_000 }
+  Options { max_size: 5, budget, min_successes: 2, pruning_effort: if @is_pruned { 10 } else { 0 } }
+}
+
+test "every law passes every trial, and none is a special case of an earlier one" (case: Case) {
+  (algebra, trials) = case.setting()
+  found = lab_of(algebra, trials).discover(case.options()).laws
+  for at, law in found {
+    expect trials.all(values => agrees(law, algebra, values))
+    expect trials.count(values => value_of(law.left, algebra, values) is not none)
+      >= min(2, trials.size)
+
+    expect not found[..at].any(earlier => is_special_case(law, earlier))
+  }
+
+  sizes = found.map(law => max(law.left.symbol_count(), law.right.symbol_count()))
+  expect sizes.is_sorted() and sizes.all(size => size <= 5)
+}
+
+test "a search repeats exactly, and its text replays as the same laws" (case: Case) {
+  (algebra, trials) = case.setting()
+  found = lab_of(algebra, trials).discover(case.options())
+  lab = lab_of(algebra, trials)
+  expect lab.discover(case.options()) == found
+  expect found.laws.map(law => lab.parse("{law}")) == found.laws
+  expect lab.replay_all("{found}") == []
+}
+
+test "a budget is kept to, and changes nothing in the sizes that were finished" (case: Case) {
+  (algebra, trials) = case.setting()
+  lab = lab_of(algebra, trials)
+  full = lab.discover(Options { ..case.options(), budget: 100_000 })
+  limited = lab.discover(case.options())
+  expect full.ending == :complete
+  expect limited.expressions_tried == min(full.expressions_tried, case.options().budget)
+  if limited.ending is :out_of_budget(size) {
+    expect full.expressions_tried > case.options().budget
+    expect limited.laws.filter(law => law.left.symbol_count() < size)
+      == full.laws.filter(law => law.left.symbol_count() < size)
+  } else {
+    expect limited == full
+  }
+}
+
+test "a replay against other code passes or shows values that break the law" (case: Case) {
+  (algebra, trials) = case.setting()
+  (changed, _) = Case { ..case, seed: case.seed +% 1 }.setting()
+  lab = lab_of(changed, trials)
+  for law in lab_of(algebra, trials).discover(case.options()).laws {
+    never_succeeds = trials.all(values => value_of(law.left, changed, values) is none)
+    holds = trials.all(values => agrees(law, changed, values)) and not never_succeeds
+    :broken(shown) = lab.replay(law) else {
+      expect holds
+      continue
+    }
+
+    expect not holds and (never_succeeds or not agrees(law, changed, shown.values))
+    expect shown.left == value_of(law.left, changed, shown.values)
+    expect shown.right == value_of(law.right, changed, shown.values)
+  }
+}
+
+// Every expression of a type that has exactly this many symbols.
+fn every_expression(sort: Str, size: Int) -> List<Expression> {
+  var all = List<Expression>()
+  for described in types {
+    if described.name == sort and size == 1 {
+      all.append(described.variables.map(Expression.variable))
+    }
+  }
+
+  for function in functions.filter(each => each.returns == sort) {
+    match function.takes {
+      [] => if size == 1 { all.push(:call(function.name, [])) }
+      [only] => if size > 1 {
+        for inner in every_expression(only, size - 1) { all.push(:call(function.name, [inner])) }
+      }
+      else => for part in 1..size - 1 {
+        for a in every_expression(function.takes[0], part) {
+          for b in every_expression(function.takes[1], size - 1 - part) {
+            all.push(:call(function.name, [a, b]))
+          }
+        }
+      }
+    }
+  }
+
+  all
+}
+
+// This is what makes the laws worth keeping, and it would fail if pruning dropped too much.
+test "the laws catch every change that an unpruned equation would" {
+  set_time_limit(120s)
+  var rng = random.new(each(0..40))
+  sizes = sizes_of(2, 2)
+  trials = every_assignment(sizes)
+  algebra = random_algebra(sizes, 0.0, edit rng)
+  kept = "{lab_of(algebra, trials).discover(Options { max_size: 5 })}"
+  groups = [1, 2, 3, 4, 5]
+    .flat_map(size => every_expression("A", size) + every_expression("B", size))
+    .group_by(expression => trials.map(values => value_of(expression, algebra, values)))
+
+  // Each change replaces one function with a random one.
+  for _ in 0..20 {
+    name = functions[rng.below(functions.size)].name
+    var changed = copy algebra
+    changed.tables[name] = random_algebra(sizes, 0.0, edit rng).tables[name]
+    is_unbroken = groups.all((_, alike) => trials.all(values => {
+      first = value_of(alike[0], changed, values)
+      alike.all(other => value_of(other, changed, values) == first)
+    }))
+
+    expect lab_of(changed, trials).replay_all(kept).is_empty() == is_unbroken
+  }
+}
