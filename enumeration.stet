@@ -31,6 +31,7 @@ internal fn Catalog.keep(edit self, candidate: Candidate) -> Id {
 internal fn Catalog.expression(self, node: Node) -> Expression {
   match node {
     :variable(name) => :variable(name)
+    // allow(may-not-terminate): each argument has fewer symbols than the node that holds it.
     :call(name, arguments) => :call(name, arguments.map(id => @expression(@nodes[id])))
   }
 }
@@ -63,12 +64,15 @@ internal fn Catalog.candidates(
 
 // Returns the first `limit` ways to fill these parameters with exactly `total` symbols.
 fn Catalog.argument_lists(self, types: [Text], total: Int, limit: Int) -> List<List<Id>> {
+  decreases types.size
+
   // Ruling out dead ends first keeps the work in proportion to what's returned.
   if limit == 0 or not @can_fill(types, total) { return [] }
   [first_type, ..] = types else return [[]]
 
   var lists = List<List<Id>>()
   for symbol_count, ids in @shelves[first_type] {
+    // allow(deep-input): each parameter takes at least one of the `total` symbols.
     rests = @argument_lists(types[1..], total - symbol_count, limit - lists.size)
     if rests.is_empty() { continue }
     for id in ids {
