@@ -41,6 +41,8 @@ pub fn Lab.new(
 
 // Searches for laws that pass every trial, smallest first.
 pub fn Lab.discover(self, options: Options = Options {}) -> Discovery {
+  claim search.has_no_instances(result.laws)
+
   search.discover(@signature, @trials, options)
 }
 

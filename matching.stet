@@ -14,6 +14,12 @@ internal fn substitute(pattern: Expression, bindings: Bindings) -> Expression {
 
 // Adds the bindings that turn the pattern into the target, and returns false if none can.
 internal fn bind(pattern: Expression, target: Expression, edit bindings: Bindings) -> Bool {
+  claim every other: Bindings {
+    if is_part_of(old bindings, other) and turns_into(pattern, other, target) {
+      result and is_part_of(bindings, other)
+    }
+  }
+
   match pattern {
     :variable(name) => {
       if bindings.get(name) is some(bound) { return bound == target }
@@ -24,6 +30,12 @@ internal fn bind(pattern: Expression, target: Expression, edit bindings: Binding
       :call(target_name, targets) = target else return false
       if name != target_name or patterns.size != targets.size { return false }
       for at in 0..patterns.size {
+        invariant every other: Bindings {
+          if is_part_of(old bindings, other) and turns_into(pattern, other, target) {
+            is_part_of(bindings, other)
+          }
+        }
+
         if not bind(patterns[at], targets[at], edit bindings) { return false }
       }
 
@@ -35,6 +47,10 @@ internal fn bind(pattern: Expression, target: Expression, edit bindings: Binding
 // Says whether a law is the general one, either way round, with expressions put in place of its
 // variables. The types matter because a law such as `a = b` would otherwise match every other.
 internal fn is_instance(law: Law, general: Law) -> Bool {
+  claim every bindings: Bindings {
+    if is_substitution(law, general, bindings) { result }
+  }
+
   law.type_name == general.type_name
     and (has_sides(general, law.left, law.right) or has_sides(general, law.right, law.left))
 }
@@ -42,4 +58,27 @@ internal fn is_instance(law: Law, general: Law) -> Bool {
 fn has_sides(general: Law, left: Expression, right: Expression) -> Bool {
   var bindings = Bindings()
   bind(general.left, left, edit bindings) and bind(general.right, right, edit bindings)
+}
+
+// Whether these bindings turn the general law into the other one, either way round.
+internal spec fn is_substitution(law: Law, general: Law, bindings: Bindings) -> Bool {
+  law.type_name == general.type_name
+    and ((turns_into(general.left, bindings, law.left)
+        and turns_into(general.right, bindings, law.right))
+      or (turns_into(general.left, bindings, law.right)
+        and turns_into(general.right, bindings, law.left)))
+}
+
+spec fn turns_into(pattern: Expression, bindings: Bindings, target: Expression) -> Bool {
+  match pattern {
+    :variable(name) => bindings.get(name) is some(bound) and bound == target
+    :call(name, patterns) => target is :call(target_name, targets)
+      and name == target_name
+      and patterns.size == targets.size
+      and every at in 0..patterns.size { turns_into(patterns[at], bindings, targets[at]) }
+  }
+}
+
+spec fn is_part_of(part: Bindings, whole: Bindings) -> Bool {
+  every name, expression in part { whole.get(name) is some(bound) and bound == expression }
 }

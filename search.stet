@@ -2,7 +2,7 @@
 
 import ./expressions { Expression, Law }
 import ./groups { Groups }
-import ./matching { Bindings, is_instance, substitute }
+import ./matching { Bindings, is_instance, is_substitution, substitute }
 import ./pruning { Rules }
 import ./reading { deepest_nesting }
 import ./signatures { Signature }
@@ -46,6 +46,9 @@ internal fn discover<S: Subject>(
   trials: Trials<S>,
   options: Options,
 ) -> Discovery {
+  claim has_no_instances(result.laws)
+  claim result.expressions_tried <= options.budget
+
   needed_successes = min(options.min_successes, trials.values.size)
   var groups = Groups<S>.new(), laws = List<Law>(), rules = Rules(), tried = 0
   for size in 1..=options.max_size {
@@ -107,4 +110,13 @@ fn preference(law: Law) -> (Int, Int, Bool) {
   variables = law.variables()
   from_right = Law { ..law, left: law.right, right: law.left }.variables()
   (-variables.size, law.right.symbol_count(), variables != from_right)
+}
+
+// No law is an earlier one with expressions put in place of its variables.
+internal spec fn has_no_instances(laws: [Law]) -> Bool {
+  every later in 0..laws.size {
+    every earlier in 0..later {
+      every bindings: Bindings { not is_substitution(laws[later], laws[earlier], bindings) }
+    }
+  }
 }

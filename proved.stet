@@ -1,0 +1,23 @@
+// This file is only here for its proofs. A generic function is proved for the types that it's
+// given, so this gives the package a subject that can behave like any other.
+
+import ./laws { Counterexample, Discovery, Lab, Law, Options, Subject, Verdict }
+
+// The proofs hold whatever is in these tables, so they cover functions that fail, and comparisons
+// that aren't symmetric or transitive.
+pub data Tabulated {
+  results: Map<Text, Map<List<Int>, Int>>,
+  same: Set<(Int, Int)>,
+  fingerprints: Map<Int, u64>,
+}
+
+pub Tabulated is Subject {
+  fn evaluate(self, name: Str, arguments: [Int]) -> Int? {
+    try (try @results.get(name)).get(arguments)
+  }
+
+  fn is_same(self, a: Int, b: Int) -> Bool { @same.has((a, b)) }
+  fn fingerprint(self, value: Int) -> u64 { @fingerprints.get(value) else 0 }
+}
+
+pub fn discover(lab: Lab<Tabulated>, options: Options) -> Discovery { lab.discover(options) }
