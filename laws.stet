@@ -41,6 +41,7 @@ pub fn Lab.new(
 
 // Searches for laws that pass every trial, smallest first.
 pub fn Lab.discover(self, options: Options = Options {}) -> Discovery {
+  claim every law in result.laws { @trials.holds(law) }
   claim search.has_no_instances(result.laws)
 
   search.discover(@signature, @trials, options)
@@ -52,6 +53,9 @@ pub fn Lab.parse(self, text: Str) -> Law fails LawError { reading.parse_law(@sig
 // Tries a law on every trial, and shows the first that breaks it. Fails if the law doesn't fit the
 // signature, as when one of its functions has been removed.
 pub fn Lab.replay(self, law: Law) -> Verdict<S.Value> fails LawError {
+  claim if succeeds { (result is :passed) == @trials.holds(law) }
+  claim if succeeds and result is :broken(shown) { @trials.is_broken_by(law, shown) }
+
   reading.check_law(@signature, law)
   @trials.judge(law)
 }

@@ -21,3 +21,5 @@ pub Tabulated is Subject {
 }
 
 pub fn discover(lab: Lab<Tabulated>, options: Options) -> Discovery { lab.discover(options) }
+
+pub fn replay(lab: Lab<Tabulated>, law: Law) -> Verdict<Int> { lab.replay(law) }

@@ -46,6 +46,7 @@ internal fn discover<S: Subject>(
   trials: Trials<S>,
   options: Options,
 ) -> Discovery {
+  claim every law in result.laws { trials.holds(law) }
   claim has_no_instances(result.laws)
   claim result.expressions_tried <= options.budget
 

@@ -63,6 +63,8 @@ internal fn Trials.new(
 
 // Returns none if any call in the expression fails.
 internal fn Trials.outcome(self, expression: Expression, trial: Int) -> S.Value? {
+  claim identical(result, @meaning(expression, trial))
+
   match expression {
     :variable(name) => @values[trial][name]
     :call(name, arguments) => {
@@ -83,6 +85,9 @@ internal fn Trials.successes(self, expression: Expression) -> Int {
 }
 
 internal fn Trials.judge(self, law: Law) -> Verdict<S.Value> {
+  claim (result is :passed) == @holds(law)
+  claim if result is :broken(shown) { @is_broken_by(law, shown) }
+
   var has_succeeded = false
   for trial in 0..@values.size {
     match (@outcome(law.left, trial), @outcome(law.right, trial)) {
@@ -97,10 +102,55 @@ internal fn Trials.judge(self, law: Law) -> Verdict<S.Value> {
 }
 
 fn Trials.counterexample(self, law: Law, trial: Int) -> Counterexample<S.Value> {
+  claim @shows(law, trial, result)
+
   Counterexample {
     law,
     values: Map.of(law.variables(), name => (name, @values[trial][name])),
     left: @outcome(law.left, trial),
     right: @outcome(law.right, trial),
   }
+}
+
+// The claims are written in terms of these definitions, which are never compiled.
+
+spec fn Trials.meaning(self, expression: Expression, trial: Int) -> S.Value? {
+  match expression {
+    :variable(name) => try (try @values.get(trial)).get(name)
+    :call(name, arguments) => {
+      outcomes = arguments.map(argument => @meaning(argument, trial))
+      if outcomes.any(outcome => outcome is none) { return none }
+      @subject.evaluate(name, outcomes.filter_map(outcome => outcome))
+    }
+  }
+}
+
+spec fn Trials.agrees(self, law: Law, trial: Int) -> Bool {
+  match (@meaning(law.left, trial), @meaning(law.right, trial)) {
+    (some(left), some(right)) => @subject.is_same(left, right)
+    (none, none) => law.may_fail
+    else => false
+  }
+}
+
+spec fn Trials.ever_succeeds(self, law: Law) -> Bool {
+  any trial in 0..@values.size { @meaning(law.left, trial) is not none }
+}
+
+internal spec fn Trials.holds(self, law: Law) -> Bool {
+  @ever_succeeds(law) and every trial in 0..@values.size { @agrees(law, trial) }
+}
+
+// The counterexample comes from a trial that breaks the law.
+internal spec fn Trials.is_broken_by(self, law: Law, shown: Counterexample<S.Value>) -> Bool {
+  any trial in 0..@values.size {
+    @shows(law, trial, shown) and (not @agrees(law, trial) or not @ever_succeeds(law))
+  }
+}
+
+spec fn Trials.shows(self, law: Law, trial: Int, shown: Counterexample<S.Value>) -> Bool {
+  shown.law == law
+    and identical(shown.left, @meaning(law.left, trial))
+    and identical(shown.right, @meaning(law.right, trial))
+    and every name, value in shown.values { identical(@values.get(trial)?.get(name), some(value)) }
 }
