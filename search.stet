@@ -49,6 +49,7 @@ internal fn discover<S: Subject>(
   claim every law in result.laws { trials.holds(law) }
   claim has_no_instances(result.laws)
   claim result.expressions_tried <= options.budget
+  claim Groups.place.calls.size == result.expressions_tried
 
   needed_successes = min(options.min_successes, trials.values.size)
   var groups = Groups<S>.new(), laws = List<Law>(), rules = Rules(), tried = 0
