@@ -16,6 +16,8 @@ internal type Catalog {
   internal readonly nodes: List<Node> = [],
   // The ids for each type and symbol count. No list is empty.
   shelves: Map<Text, Map<Int, List<Id>>> = Map(),
+  // The id of each node that was kept, or of the one that it's known to be the same as.
+  ids: Map<Node, Id> = Map(),
 }
 
 internal fn Catalog.new() -> Catalog { Catalog {} }
@@ -23,10 +25,15 @@ internal fn Catalog.new() -> Catalog { Catalog {} }
 internal fn Catalog.keep(edit self, candidate: Candidate) -> Id {
   id = @nodes.size
   @nodes.push(candidate.node)
+  @ids[candidate.node] = id
   edit shelf = @shelves.get_or_insert(candidate.type_name, Map())
   shelf.get_or_insert(candidate.symbol_count, []).push(id)
   id
 }
+
+internal fn Catalog.equate(edit self, node: Node, id: Id) { @ids[node] = id }
+
+internal fn Catalog.find(self, node: Node) -> Id? { try @ids.get(node) }
 
 internal fn Catalog.expression(self, node: Node) -> Expression {
   match node {

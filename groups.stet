@@ -8,7 +8,7 @@ import ./enumeration { Candidate, Catalog, Id, Node }
 import ./trials { Subject, Trials }
 
 internal type Groups<S: Subject> {
-  internal readonly catalog: Catalog,
+  internal catalog: Catalog,
   // What a kept expression gives on each trial. Most are never used as arguments, so this is only
   // filled in when one is.
   remembered: Map<Id, List<S.Value?>>,

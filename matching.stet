@@ -2,7 +2,8 @@
 
 import ./expressions { Expression, Law }
 
-internal type Bindings = Map<Text, Expression>
+// Most matches fail partway, so nothing is copied until one is used.
+internal type Bindings = Map<Str, read Expression>
 
 // Replaces each variable that has a binding, all at once.
 internal fn substitute(pattern: Expression, bindings: Bindings) -> Expression {
@@ -14,6 +15,7 @@ internal fn substitute(pattern: Expression, bindings: Bindings) -> Expression {
 
 // Adds the bindings that turn the pattern into the target, and returns false if none can.
 internal fn bind(pattern: Expression, target: Expression, edit bindings: Bindings) -> Bool {
+  from pattern, target
   claim every other: Bindings {
     if is_part_of(old bindings, other) and turns_into(pattern, other, target) {
       result and is_part_of(bindings, other)

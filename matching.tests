@@ -18,6 +18,8 @@ test "a law about one type has no instances in another" {
 
 test "variables are replaced all at once" {
   swap = law("x = y")
-  bindings = Map.of_pairs([(Text("x"), swap.right), (Text("y"), swap.left)])
+  var bindings = Bindings()
+  bindings["x"] = swap.right
+  bindings["y"] = swap.left
   expect "{substitute(law("x + (y * z) = 0").left, bindings)}" == "y + (x * z)"
 }

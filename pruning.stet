@@ -10,7 +10,12 @@ import ./matching { Bindings, bind, substitute }
 // The laws found so far, as rewrite rules that are filed by the function at the top of the pattern.
 internal type Rules { by_function: Map<Text, List<Rule>> }
 
-type Rule { pattern: Expression, replacement: Expression }
+// `growth` is how many more symbols the replacement has than the pattern.
+internal data Rule { pattern: Expression, replacement: Expression, growth: Int }
+
+// A derivation may have to grow before it shrinks, as in multiplying out. But nearly any expression
+// can be grown in many ways, so it's only allowed this many more symbols than the law has.
+const slack = 4
 
 // The expressions that one side of a law has been rewritten to, and those that are still to
 // rewrite.
@@ -30,14 +35,15 @@ internal fn Rules.learn(edit self, law: Law) {
 fn Rules.add(edit self, pattern: Expression, replacement: Expression) {
   :call(name, arguments) = pattern else return
   if arguments.is_empty() and replacement.symbol_count() > 1 { return }
-  @by_function.get_or_insert(name, []).push(Rule { pattern, replacement })
+  growth = replacement.symbol_count() - pattern.symbol_count()
+  @by_function.get_or_insert(name, []).push(Rule { pattern, replacement, growth })
 }
+
+internal fn Rules.for_function(self, name: Str) -> [Rule] { @by_function.get(name) else [] }
 
 // `effort` is the most expressions to rewrite on each side.
 internal fn Rules.imply(self, law: Law, effort: Size) -> Bool {
-  // A derivation may have to grow before it shrinks, as in multiplying out. But a rule that copies
-  // a variable can double an expression at every step, so growth has to stop somewhere.
-  largest = 2 * max(law.left.symbol_count(), law.right.symbol_count())
+  largest = max(law.left.symbol_count(), law.right.symbol_count()) + slack
   var left = Side { largest }, right = Side { largest }
   left.reach(law.left)
   right.reach(law.right)
@@ -52,7 +58,7 @@ internal fn Rules.imply(self, law: Law, effort: Size) -> Bool {
 // Rewrites a side's smallest waiting expression, and returns true if that meets the other side.
 fn Rules.advance(self, edit side: Side, other: Side) -> Bool {
   next = side.waiting.pop(is_sooner) else return false
-  for rewritten in take @rewrites(next.expression) {
+  for rewritten in take @rewrites(next.expression, side.largest - next.symbol_count) {
     if other.reached.has(rewritten) { return true }
     side.reach(rewritten)
   }
@@ -70,22 +76,20 @@ fn is_sooner(a: Waiting, b: Waiting) -> Bool {
   (a.symbol_count, a.order) < (b.symbol_count, b.order)
 }
 
-// Returns each result of using one rule at one place.
-fn Rules.rewrites(self, expression: Expression) -> List<Expression> {
+// Returns each result of using one rule at one place, skipping rules that grow by more than `room`.
+fn Rules.rewrites(self, expression: Expression, room: Int) -> List<Expression> {
   :call(name, arguments) = expression else return []
   var results = List<Expression>()
-  if @by_function.get(name) is some(rules) {
-    var bindings = Bindings()
-    for rule in rules {
-      bindings.clear()
-      if bind(rule.pattern, expression, edit bindings) {
-        results.push(substitute(rule.replacement, bindings))
-      }
+  var bindings = Bindings()
+  for rule in @for_function(name) {
+    bindings.clear()
+    if rule.growth <= room and bind(rule.pattern, expression, edit bindings) {
+      results.push(substitute(rule.replacement, bindings))
     }
   }
 
   for at, argument in arguments {
-    for rewritten in take @rewrites(argument) {
+    for rewritten in take @rewrites(argument, room) {
       var changed = copy arguments
       changed[at] = rewritten
       results.push(:call(name, changed))

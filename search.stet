@@ -1,10 +1,12 @@
 // The search for laws: enumerate, group, prune and confirm, a size at a time.
 
+import ./enumeration { Id, Node }
 import ./expressions { Expression, Law }
 import ./groups { Groups }
 import ./matching { Bindings, is_instance, is_substitution, substitute }
 import ./pruning { Rules }
 import ./reading { deepest_nesting }
+import ./shortcuts
 import ./signatures { Signature }
 import ./trials { Subject, TrialCount, Trials }
 
@@ -57,9 +59,14 @@ internal fn discover<S: Subject>(
     // Asking for one more than can be afforded shows whether the budget is enough.
     affordable = options.budget - tried
     candidates = groups.catalog.candidates(signature, size, affordable + 1)
-    var proposals = Set<Law>()
+    var proposals = Set<Law>(), duplicates = List<(Node, Id)>()
     for candidate in candidates.first_items(affordable) {
       :same_as(id) = groups.place(trials, candidate, needed_successes) else continue
+      duplicates.push((candidate.node, id))
+      if shortcuts.leads_to(rules, groups.catalog, candidate.node, id, options.pruning_effort) {
+        continue
+      }
+
       left = groups.catalog.expression(candidate.node)
       right = groups.catalog.expression(groups.catalog.nodes[id])
       proposals.add(renamed(signature, Law { type_name: candidate.type_name, left, right }))
@@ -77,6 +84,8 @@ internal fn discover<S: Subject>(
       return Discovery { laws, ending: :out_of_budget(size), expressions_tried: options.budget }
     }
 
+    // This has to wait until the size is finished, or a law could be derived from itself.
+    for (node, id) in duplicates { groups.catalog.equate(node, id) }
     tried += candidates.size
   }
 
@@ -93,15 +102,17 @@ fn confirmed<S: Subject>(proposal: Law, trials: Trials<S>, needed_successes: Int
 
 // Renames variables so that each type's are met in the signature's order: x, then y, then z.
 fn renamed(signature: Signature, law: Law) -> Law {
-  var unused = copy signature.variables, bindings = Bindings()
+  var unused = copy signature.variables, new_names = Map<Text, Expression>()
   for name in law.variables() {
     variable = signature.variable(name) else panic("a proposal's variables are the signature's")
     at = unused.find_where(other => other.type_name == variable.type_name)
       else panic("a type has as many names as it has variables")
 
-    bindings[name] = :variable(unused.remove(at).name)
+    new_names[name] = :variable(unused.remove(at).name)
   }
 
+  var bindings = Bindings()
+  for name, variable in new_names { bindings[name] = variable }
   Law { ..law, left: substitute(law.left, bindings), right: substitute(law.right, bindings) }
 }
 
