@@ -18,6 +18,9 @@ pub data Options {
   max_size: SymbolCount = 7,
   // The most expressions to try.
   budget: Size = 100_000,
+  // The most laws to return. Each one slows the pruning of the rest, so with functions that obey
+  // thousands, the budget alone would allow a search of hours.
+  max_laws: Size = 500,
   // An expression that sometimes fails has to succeed on this many trials to be in a law. With less
   // evidence, its laws would often be coincidences.
   min_successes: TrialCount = 10,
@@ -26,8 +29,8 @@ pub data Options {
   pruning_effort: Size = 100,
 }
 
-// `out_of_budget` holds the size that was being searched. Every smaller one was finished.
-pub type Ending = complete | out_of_budget(Int)
+// A search that was cut short holds the size that it was on. Every smaller one was finished.
+pub type Ending = complete | out_of_budget(Int) | too_many_laws(Int)
 
 pub data Discovery { laws: List<Law>, ending: Ending, expressions_tried: Size }
 
@@ -35,8 +38,12 @@ pub data Discovery { laws: List<Law>, ending: Ending, expressions_tried: Size }
 pub Discovery is Shown {
   fn text(self) -> Text {
     var lines = @laws.map(law => "{law}")
-    if @ending is :out_of_budget(size) {
-      lines.push("# The budget ran out at size {size}, so there may be more laws.")
+    match @ending {
+      :complete => {}
+      :out_of_budget(size) =>
+        lines.push("# The budget ran out at size {size}, so there may be more laws.")
+      :too_many_laws(size) =>
+        lines.push("# There are more laws of size {size} than max_laws allows.")
     }
 
     lines.join("\n")
@@ -51,6 +58,7 @@ internal fn discover<S: Subject>(
   claim every law in result.laws { trials.holds(law) }
   claim has_no_instances(result.laws)
   claim result.expressions_tried <= options.budget
+  claim if result.ending is :out_of_budget(_) { result.expressions_tried == options.budget }
   claim Groups.place.calls.size == result.expressions_tried
 
   needed_successes = min(options.min_successes, trials.values.size)
@@ -72,21 +80,25 @@ internal fn discover<S: Subject>(
       proposals.add(renamed(signature, Law { type_name: candidate.type_name, left, right }))
     }
 
+    tried += min(candidates.size, affordable)
     for proposal in proposals.keys().sorted_by(preference) {
       if laws.any(earlier => is_instance(proposal, earlier)) { continue }
       if rules.imply(proposal, options.pruning_effort) { continue }
       law = confirmed(proposal, trials, needed_successes) else continue
+      if laws.size == options.max_laws {
+        return Discovery { laws, ending: :too_many_laws(size), expressions_tried: tried }
+      }
+
       rules.learn(law)
       laws.push(law)
     }
 
     if candidates.size > affordable {
-      return Discovery { laws, ending: :out_of_budget(size), expressions_tried: options.budget }
+      return Discovery { laws, ending: :out_of_budget(size), expressions_tried: tried }
     }
 
     // This has to wait until the size is finished, or a law could be derived from itself.
     for (node, id) in duplicates { groups.catalog.equate(node, id) }
-    tried += candidates.size
   }
 
   Discovery { laws, ending: :complete, expressions_tried: tried }

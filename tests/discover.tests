@@ -78,6 +78,16 @@ test "the text of a search that was cut short says so, and can be replayed" {
   expect lab.replay_all(text) == [] and lab_of("reverse", :reverse_sorts).replay_all(text).size == 1
 }
 
+test "a search stops when it finds one law too many, and says so" {
+  lab = lab_of("0 +")
+  expect lab.discover(Options { max_laws: 3 }).ending == :complete
+  found = lab.discover(Options { max_laws: 2 })
+  expect found.ending == :too_many_laws(5)
+  expect "{found}"
+    == "x + y = y + x\nx + 0 = x\n# There are more laws of size 5 than max_laws allows."
+  expect lab.discover(Options { max_laws: 0 }).laws == []
+}
+
 test "the largest options are safe" {
   found = lab_of("reverse sort").discover(Options { max_size: 100, budget: 1 << 56 })
   expect found.ending == :complete
