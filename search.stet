@@ -129,12 +129,19 @@ fn renamed(signature: Signature, law: Law) -> Law {
 }
 
 // Orders the proposals of one size. General ones come first, so that their special cases are
-// pruned. Then come those with a short right side, and those whose sides have their variables in
-// the same order, as the usual form of associativity does.
-fn preference(law: Law) -> (Int, Int, Bool) {
+// pruned. The rest favours the form of a law that's easiest to read: a short right side, variables
+// in the same order on both sides, as associativity usually has them, and little nesting.
+fn preference(law: Law) -> (Int, Int, Bool, Int) {
   variables = law.variables()
   from_right = Law { ..law, left: law.right, right: law.left }.variables()
-  (-variables.size, law.right.symbol_count(), variables != from_right)
+  (-variables.size, law.right.symbol_count(), variables != from_right, depth(law.left))
+}
+
+fn depth(expression: Expression) -> Int {
+  :call(_, arguments) = expression else return 1
+  var deepest = 0
+  for argument in arguments { deepest = max(deepest, depth(argument)) }
+  1 + deepest
 }
 
 // No law is an earlier one with expressions put in place of its variables.

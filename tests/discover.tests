@@ -25,6 +25,14 @@ test "laws that follow from earlier ones are left out" {
   expect laws_of("+ *", 7).has("(x * y) + (x * z) = x * (y + z)")
 }
 
+test "the form of a law with the least nesting is chosen" {
+  expect laws_of(each("reverse ++", "++ reverse"), 5) == [
+    "reverse(reverse(xs)) = xs",
+    "(xs ++ ys) ++ zs = xs ++ (ys ++ zs)",
+    "reverse(xs) ++ reverse(ys) = reverse(ys ++ xs)",
+  ]
+}
+
 test "with no pruning effort, only instances are left out" {
   found = lab_of("0 +").discover(Options { max_size: 3, pruning_effort: 0 })
   expect "{found}" == "x + y = y + x\nx + 0 = x\n0 + x = x"
