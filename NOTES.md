@@ -4,7 +4,10 @@
 - **Is "a comparison" a test for sameness, or an order?** It's taken as a test for sameness, since
   drawings, sets and floats within a tolerance have no natural order.
 - **What does the budget count?** It's taken as the number of expressions that are tried. That's the
-  thing that grows exponentially, and unlike time it gives the same laws on every run.
+  thing that grows exponentially, and unlike time it gives the same laws on every run. Pruning slows
+  down as laws pile up, so there's a second limit, `max_laws`, which is reported in the same way.
+- **Do two failures count as the same?** Only in a law that says `unless both fail`, so that code which
+  begins to fail breaks the laws that never saw a failure.
 
 ## Rules that must always hold
 1. Every law that I'm given passes every trial of the run that found it.
@@ -16,3 +19,18 @@
 5. My evaluator is only ever given arguments of the types that I described.
 6. The search never tries more expressions than my budget, and I'm told if it stopped short.
 7. A law that I keep as text reads back as the same law.
+
+## Other rules that a user would notice
+- Laws come in order of their larger side, which is on the left. Within a size, those with more
+  variables come first.
+- A law uses each type's variables in the order that they were described.
+- A search that's cut short has the same laws, in the sizes that it finished, as one that isn't.
+- A law that's derived from earlier ones is left out, even if it's the more familiar form. Pruning may
+  also give up, and keep a law that does follow.
+- Pruning reasons as if nothing failed. So it may leave out a law that says more about failures than
+  those it was derived from.
+- An expression that fails too often is left out without notice, and so is everything built from it.
+  If there are fewer trials than `min_successes`, it has to succeed on them all.
+- A counterexample is the first trial that breaks the law, and isn't shrunk.
+- A name can't be empty, `=` or `#`, or have a space, a comma or a parenthesis.
+- A law's text can be nested at most 100 deep.
