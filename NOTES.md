@@ -32,5 +32,6 @@
 - An expression that fails too often is left out without notice, and so is everything built from it.
   If there are fewer trials than `min_successes`, it has to succeed on them all.
 - A counterexample is the first trial that breaks the law, and isn't shrunk.
-- A name can't be empty, `=` or `#`, or have a space, a comma or a parenthesis.
+- A name can't be empty, `=` or `#`, begin with a byte order mark, or have a space, a comma or a
+  parenthesis.
 - A law's text can be nested at most 100 deep.

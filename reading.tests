@@ -55,6 +55,10 @@ test "blank lines and comments are skipped" {
   expect laws.map(law => "{law}") == ["#of(x) = x", "x = x + []"]
 }
 
+test "a file may begin with a byte order mark" {
+  expect parse_laws(awkward(), "\u{feff}x = ?") == [parse_law(awkward(), "x = ?")]
+}
+
 test "text that isn't a law is refused" {
   expect problem("") == "expected an expression at column 1"
   expect problem("x") == "expected `=` at column 2"

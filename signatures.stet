@@ -28,7 +28,8 @@ SignatureError is Shown {
       :duplicate_name(name) => "more than one function or variable is named `{name}`"
       :unknown_type(name) => "a function uses the type `{name}`, which isn't described"
       :unwritable_name(name) =>
-        "`{name}` can't be a name: it's empty, `=` or `#`, or has a space, a comma or a parenthesis"
+        "`{name}` can't be a name: it's empty, `=` or `#`, begins with a byte order mark, "
+          + "or has a space, a comma or a parenthesis"
     }
   }
 }
@@ -56,6 +57,9 @@ pub fn Signature.new(types: [Type], functions: [Function]) -> Signature fails Si
 // Refuses a name that would make a law's text ambiguous, since it couldn't be read back.
 fn reserve_name(edit names: Set<Text>, name: Str) fails SignatureError {
   if name is "" | "=" | "#" or not name.chars.all(is_name_char) { fail :unwritable_name(name) }
+
+  // This is dropped from the start of a text, which would leave another name, or even a comment.
+  if name.starts_with("\u{feff}") { fail :unwritable_name(name) }
   if not names.add(name) { fail :duplicate_name(name) }
 }
 

@@ -26,12 +26,12 @@ test "a name means one thing" {
 }
 
 test "a name that couldn't be read back is refused" {
-  name = each("", "=", "#", "a b", "a\nb", "f(", ")", "a,b")
+  name = each("", "=", "#", "a b", "a\nb", "f(", ")", "a,b", "\u{feff}", "\u{feff}x", "\u{feff}#")
   expect Signature([number], [constant(name)]) fails :unwritable_name(_)
   expect Signature([Type { name: "Int", variables: [name] }], []) fails :unwritable_name(_)
 }
 
 test "any other name is allowed" {
-  name = each("==", "[]", "-1", "Shape.area", "größe", "∪", "Int")
+  name = each("==", "[]", "-1", "Shape.area", "größe", "∪", "Int", "x\u{feff}")
   expect Signature([number], [constant(name)]).functions == [constant(name)]
 }

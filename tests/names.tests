@@ -1,0 +1,129 @@
+// Checks that a law's text reads back, whatever names a Signature has accepted.
+
+import laws { Expression, Function, Lab, Law, Signature, SignatureError, Subject, Type }
+
+// Every call fails, so `replay_all` returns each law that it has read.
+data Failing {}
+
+Failing is Subject {
+  fn evaluate(self, _name: Str, _arguments: [Int]) -> Int? { none }
+  fn is_same(self, _a: Int, _b: Int) -> Bool { false }
+}
+
+// What a name stands for: a variable, or a function of this many arguments.
+type Arity = Int where 0 <= it <= 3
+data Symbol { name: Text, arity: Arity? }
+
+fn lab_of(symbols: [Symbol]) -> Lab<Failing> fails SignatureError {
+  variables = symbols.filter(symbol => symbol.arity is none).map(symbol => symbol.name)
+  functions = symbols.filter_map(symbol => {
+    Function { name: symbol.name, takes: List.filled(try symbol.arity, Text("T")), returns: "T" }
+  })
+
+  Lab(Signature([Type { name: "T", variables }], functions), Failing {}, _ => 0, 1)
+}
+
+fn expect_to_read_back(lab: Lab<Failing>, law: Law) {
+  expect lab.parse("{law}") == law
+  expect lab.replay_all("{law}\n{law}").map(broken => broken.law) == [law, law]
+}
+
+// Pieces that mean something to the notation, or to code that splits and trims text.
+const pieces: List<Text> = [
+  "x",
+  "unless",
+  "both",
+  "fail",
+  "=",
+  "#",
+  "+",
+  "-",
+  "0",
+  "∪",
+  "é",
+  "\u{301}",
+  "\"",
+  "\\",
+  "//",
+  "(",
+  ")",
+  ",",
+  " ",
+  "\r",
+  "\u{0}",
+  "\u{b}",
+  "\u{1c}",
+  "\u{85}",
+  "\u{a0}",
+  "\u{200b}",
+  "\u{feff}",
+]
+
+type Piece = known(u8) | other(Char)
+type Spelling = List<Piece> where it.size <= 3
+
+fn spelled(spelling: Spelling) -> Text {
+  spelling
+    .map(piece => match piece {
+      :known(at) => pieces[Int(at) % pieces.size]
+      :other(c) => "{c}"
+    })
+    .join("")
+}
+
+// Uses up one pick for each symbol, and then uses the first symbol, which is a variable.
+fn built(symbols: [Symbol], edit picks: List<u8>) -> Expression {
+  symbol = symbols[Int(picks.pop() else 0) % symbols.size]
+  arity = symbol.arity else return :variable(symbol.name)
+  :call(symbol.name, List.filled_by(arity, _ => built(symbols, edit picks)))
+}
+
+type Picks = List<u8> where it.size <= 30
+
+test "a law reads back, with any names that are accepted" (
+  wanted: List<(Spelling, Arity?)>,
+  left_picks: Picks,
+  right_picks: Picks,
+  may_fail: Bool,
+) {
+  var symbols: List<Symbol> = [Symbol { name: "x", arity: none }]
+  for (spelling, arity) in wanted {
+    symbol = Symbol { name: spelled(spelling), arity }
+    _ = lab_of(symbols + [symbol]) catch _ { continue }
+    symbols.push(symbol)
+  }
+
+  var for_left: List<u8> = copy left_picks, for_right: List<u8> = copy right_picks
+  left = built(symbols, edit for_left)
+  law = Law { type_name: "T", left, right: built(symbols, edit for_right), may_fail }
+  expect_to_read_back(lab_of(symbols), law)
+}
+
+test "a name of one or two awkward pieces is refused, or reads back in every position" {
+  first = pieces[each(0..pieces.size)]
+  others: List<Symbol> = [
+    Symbol { name: "y", arity: none },
+    Symbol { name: "f", arity: 2 },
+    Symbol { name: "*", arity: 2 },
+  ]
+
+  y = Expression.variable("y")
+  arities: List<Arity?> = [none, 0, 1, 2, 3]
+  for name in [first] + pieces.map(second => first + second) {
+    for arity in arities {
+      lab = lab_of(others + [Symbol { name, arity }]) catch :unwritable_name(_) { continue }
+      used: Expression = if arity is some(count) {
+        :call(name, List.filled(count, y))
+      } else {
+        :variable(name)
+      }
+
+      sides: List<Expression> = [used, :call("f", [used, used]), :call("*", [used, used])]
+      for side in sides {
+        for may_fail in [false, true] {
+          expect_to_read_back(lab, Law { type_name: "T", left: side, right: side, may_fail })
+        }
+      }
+    }
+  }
+}
