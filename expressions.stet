@@ -19,6 +19,8 @@ pub fn Expression.symbol_count(self) -> Int {
 
 // Returns the names of a law's variables, in the order that a reader meets them.
 pub fn Law.variables(self) -> List<Text> {
+  claim every name: Text { result.has(name) == @mentions(name) }
+
   var names = List<Text>()
   @left.collect_variables(edit names)
   @right.collect_variables(edit names)
@@ -26,9 +28,25 @@ pub fn Law.variables(self) -> List<Text> {
 }
 
 fn Expression.collect_variables(self, edit names: List<Text>) {
+  claim every name: Text {
+    names.has(name) == ((old names).has(name) or @mentions(name))
+  }
+
   match self {
     :variable(name) => _ = names.push_unique(name)
     :call(_, arguments) => for argument in arguments { argument.collect_variables(edit names) }
+  }
+}
+
+// Whether a variable of this name is on either side.
+internal spec fn Law.mentions(self, name: Str) -> Bool {
+  @left.mentions(name) or @right.mentions(name)
+}
+
+internal spec fn Expression.mentions(self, name: Str) -> Bool {
+  match self {
+    :variable(own_name) => own_name == name
+    :call(_, arguments) => any argument in arguments { argument.mentions(name) }
   }
 }
 

@@ -55,6 +55,7 @@ pub fn Lab.parse(self, text: Str) -> Law fails LawError { reading.parse_law(@sig
 pub fn Lab.replay(self, law: Law) -> Verdict<S.Value> fails LawError {
   claim if succeeds { (result is :passed) == @trials.holds(law) }
   claim if succeeds and result is :broken(shown) { @trials.is_broken_by(law, shown) }
+  claim if succeeds and result is :broken(shown) { @trials.reproduces(shown) }
 
   reading.check_law(@signature, law)
   @trials.judge(law)

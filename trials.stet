@@ -63,6 +63,8 @@ internal fn Trials.new(
 
 // Returns none if any call in the expression fails.
 internal fn Trials.outcome(self, expression: Expression, trial: Int) -> S.Value? {
+  proved require 0 <= trial < @values.size
+
   claim identical(result, @meaning(expression, trial))
 
   match expression {
@@ -86,7 +88,7 @@ internal fn Trials.successes(self, expression: Expression) -> Int {
 
 internal fn Trials.judge(self, law: Law) -> Verdict<S.Value> {
   claim (result is :passed) == @holds(law)
-  claim if result is :broken(shown) { @is_broken_by(law, shown) }
+  claim if result is :broken(shown) { @is_broken_by(law, shown) and @reproduces(shown) }
 
   var has_succeeded = false
   for trial in 0..@values.size {
@@ -102,23 +104,49 @@ internal fn Trials.judge(self, law: Law) -> Verdict<S.Value> {
 }
 
 fn Trials.counterexample(self, law: Law, trial: Int) -> Counterexample<S.Value> {
-  claim @shows(law, trial, result)
+  proved require 0 <= trial < @values.size
 
-  Counterexample {
-    law,
-    values: Map.of(law.variables(), name => (name, @values[trial][name])),
-    left: @outcome(law.left, trial),
-    right: @outcome(law.right, trial),
+  claim @shows(law, trial, result)
+  claim @reproduces(result)
+
+  values = only(law.variables(), @values[trial])
+  left = @outcome(law.left, trial)
+  right = @outcome(law.right, trial)
+  proof @ignores_other_variables(law.left, values, @values[trial])
+  proof @ignores_other_variables(law.right, values, @values[trial])
+  Counterexample { law, values, left, right }
+}
+
+fn only<Value: Copy + Owned>(names: [Text], values: Map<Text, Value>) -> Map<Text, Value> {
+  claim every name: Text { result.has(name) == names.has(name) }
+  claim every name: Text {
+    if names.has(name) { identical(result.get(name), values.get(name)) }
   }
+
+  var chosen = Map<Text, Value>()
+  for at, name in names {
+    invariant every other: Text { chosen.has(other) == names[..at].has(other) }
+    invariant every other: Text {
+      if chosen.has(other) { identical(chosen.get(other), values.get(other)) }
+    }
+
+    chosen[name] = values[name]
+  }
+
+  chosen
 }
 
 // The claims are written in terms of these definitions, which are never compiled.
 
 spec fn Trials.meaning(self, expression: Expression, trial: Int) -> S.Value? {
+  @value_of(expression, try @values.get(trial))
+}
+
+spec fn Trials.value_of(self, expression: Expression, values: Map<Text, S.Value>) -> S.Value? {
   match expression {
-    :variable(name) => try (try @values.get(trial)).get(name)
+    :variable(name) => try values.get(name)
     :call(name, arguments) => {
-      outcomes = arguments.map(argument => @meaning(argument, trial))
+      outcomes = arguments.map(argument => @value_of(argument, values))
       if outcomes.any(outcome => outcome is none) { return none }
       @subject.evaluate(name, outcomes.filter_map(outcome => outcome))
     }
@@ -152,5 +180,39 @@ spec fn Trials.shows(self, law: Law, trial: Int, shown: Counterexample<S.Value>)
   shown.law == law
     and identical(shown.left, @meaning(law.left, trial))
     and identical(shown.right, @meaning(law.right, trial))
+    and every name: Text { shown.values.has(name) == law.mentions(name) }
     and every name, value in shown.values { identical(@values.get(trial)?.get(name), some(value)) }
+}
+
+// Someone who works both sides out from just the values that are shown gets the results that are
+// shown.
+internal spec fn Trials.reproduces(self, shown: Counterexample<S.Value>) -> Bool {
+  identical(shown.left, @value_of(shown.law.left, shown.values))
+    and identical(shown.right, @value_of(shown.law.right, shown.values))
+}
+
+proof fn Trials.ignores_other_variables(
+  self,
+  expression: Expression,
+  a: Map<Text, S.Value>,
+  b: Map<Text, S.Value>,
+) {
+  require every name: Text {
+    if expression.mentions(name) { identical(a.get(name), b.get(name)) }
+  }
+
+  claim identical(@value_of(expression, a), @value_of(expression, b))
+
+  if expression is :call(_, arguments) {
+    prove every argument in arguments {
+      identical(@value_of(argument, a), @value_of(argument, b))
+    } by {
+      @ignores_other_variables(argument, a, b)
+    }
+
+    prove identical(
+      arguments.map(argument => @value_of(argument, a)),
+      arguments.map(argument => @value_of(argument, b)),
+    )
+  }
 }
