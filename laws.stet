@@ -48,11 +48,16 @@ pub fn Lab.discover(self, options: Options = Options {}) -> Discovery {
 }
 
 // Reads a law from the text that it prints as.
-pub fn Lab.parse(self, text: Str) -> Law fails LawError { reading.parse_law(@signature, text) }
+pub fn Lab.parse(self, text: Str) -> Law fails LawError {
+  claim if succeeds { @signature.fits(result) }
+
+  reading.parse_law(@signature, text)
+}
 
 // Tries a law on every trial, and shows the first that breaks it. Fails if the law doesn't fit the
 // signature, as when one of its functions has been removed.
 pub fn Lab.replay(self, law: Law) -> Verdict<S.Value> fails LawError {
+  claim succeeds == @signature.fits(law)
   claim if succeeds { (result is :passed) == @trials.holds(law) }
   claim if succeeds and result is :broken(shown) { @trials.is_broken_by(law, shown) }
   claim if succeeds and result is :broken(shown) { @trials.reproduces(shown) }

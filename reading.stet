@@ -28,6 +28,8 @@ internal fn parse_laws(signature: Signature, text: Str) -> List<Law> fails LawEr
 }
 
 internal fn parse_law(signature: Signature, text: Str) -> Law fails LawError {
+  claim if succeeds { signature.fits(result) }
+
   var input = scan.new(text)
   law = read_law(signature, edit input) catch e {
     problem = match e {
@@ -45,6 +47,8 @@ internal fn parse_law(signature: Signature, text: Str) -> Law fails LawError {
 
 // Fails unless both sides are well typed, and have the law's type.
 internal fn check_law(signature: Signature, law: Law) fails LawError {
+  claim succeeds == signature.fits(law)
+
   {
     expect_type(signature, law.left, law.type_name)
     expect_type(signature, law.right, law.type_name)
@@ -54,6 +58,8 @@ internal fn check_law(signature: Signature, law: Law) fails LawError {
 }
 
 fn expect_type(signature: Signature, expression: Expression, expected: Str) fails Misfit {
+  claim succeeds == signature.has_type(expression, expected)
+
   actual = type_of(signature, expression)
   if actual != expected {
     fail Misfit { problem: "`{expression}` has the type {actual}, and not {expected}" }
@@ -61,6 +67,11 @@ fn expect_type(signature: Signature, expression: Expression, expected: Str) fail
 }
 
 fn type_of(signature: Signature, expression: Expression) -> Text fails Misfit {
+  claim if succeeds { signature.has_type(expression, result) }
+  claim every type_name: Text {
+    if signature.has_type(expression, type_name) { succeeds and result == type_name }
+  }
+
   match expression {
     :variable(name) => {
       variable = signature.variable(name) else fail Misfit { problem: "`{name}` isn't a variable" }

@@ -1,5 +1,7 @@
 // The user's description of their types and functions.
 
+import ./expressions { Expression, Law }
+
 // A type, and the names of the variables that stand for its values in a law. A type with no
 // variables needs no generator, and its values only come from functions.
 pub data Type { name: Text, variables: List<Text> = [] }
@@ -14,6 +16,8 @@ pub type Signature {
   internal readonly variables: List<Variable>,
   internal readonly functions: List<Function>,
 }
+  claim @variables.all_distinct(variable => variable.name)
+  claim @functions.all_distinct(function => function.name)
 
 pub type SignatureError =
   | duplicate_type(Text)
@@ -37,14 +41,23 @@ SignatureError is Shown {
 pub fn Signature.new(types: [Type], functions: [Function]) -> Signature fails SignatureError {
   var type_names = Set<Text>(), names = Set<Text>(), variables = List<Variable>()
   for described in types {
+    invariant variables.all_distinct(variable => variable.name)
+    invariant every variable in variables { names.has(variable.name) }
+
     if not type_names.add(described.name) { fail :duplicate_type(described.name) }
     for name in described.variables {
+      invariant variables.all_distinct(variable => variable.name)
+      invariant every variable in variables { names.has(variable.name) }
+
       reserve_name(edit names, name)
       variables.push(Variable { name, type_name: described.name })
     }
   }
 
-  for function in functions {
+  for at, function in functions {
+    invariant functions[..at].all_distinct(earlier => earlier.name)
+    invariant every earlier in functions[..at] { names.has(earlier.name) }
+
     reserve_name(edit names, function.name)
     for type_name in function.takes + [function.returns] {
       if not type_names.has(type_name) { fail :unknown_type(type_name) }
@@ -56,6 +69,13 @@ pub fn Signature.new(types: [Type], functions: [Function]) -> Signature fails Si
 
 // Refuses a name that would make a law's text ambiguous, since it couldn't be read back.
 fn reserve_name(edit names: Set<Text>, name: Str) fails SignatureError {
+  claim if succeeds { not (old names).has(name) }
+  claim if succeeds {
+    every other: Text {
+      names.has(other) == (other == name or (old names).has(other))
+    }
+  }
+
   if name is "" | "=" | "#" or not name.chars.all(is_name_char) { fail :unwritable_name(name) }
 
   // This is dropped from the start of a text, which would leave another name, or even a comment.
@@ -71,4 +91,23 @@ internal fn Signature.variable(self, name: Str) -> read Variable? {
 
 internal fn Signature.function(self, name: Str) -> read Function? {
   @functions.first_where(function => function.name == name)
+}
+
+// Both sides of the law are well typed, and have the type that it names.
+internal spec fn Signature.fits(self, law: Law) -> Bool {
+  @has_type(law.left, law.type_name) and @has_type(law.right, law.type_name)
+}
+
+internal spec fn Signature.has_type(self, expression: Expression, type_name: Str) -> Bool {
+  match expression {
+    :variable(name) => any variable in @variables {
+      variable.name == name and variable.type_name == type_name
+    }
+    :call(name, arguments) => any function in @functions {
+      function.name == name
+        and function.returns == type_name
+        and function.takes.size == arguments.size
+        and every at in 0..arguments.size { @has_type(arguments[at], function.takes[at]) }
+    }
+  }
 }
