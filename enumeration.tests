@@ -15,9 +15,9 @@ fn lists() -> Signature {
 
 // Returns a catalog that has kept every expression up to a size.
 fn catalog_of(signature: Signature, largest: Int) -> Catalog {
-  var catalog = Catalog()
+  var catalog = Catalog(signature)
   for size in 1..=largest {
-    for candidate in catalog.candidates(signature, size, 100_000) { _ = catalog.keep(candidate) }
+    for candidate in catalog.candidates(size, 100_000) { _ = catalog.keep(candidate) }
   }
 
   catalog
@@ -25,7 +25,7 @@ fn catalog_of(signature: Signature, largest: Int) -> Catalog {
 
 fn texts(signature: Signature, size: Int, limit: Size = 100_000) -> List<Text> {
   catalog = catalog_of(signature, size - 1)
-  catalog.candidates(signature, size, limit).map(each => "{catalog.expression(each.node)}")
+  catalog.candidates(size, limit).map(each => "{catalog.expression(each.node)}")
 }
 
 test "only well-typed expressions are listed" {

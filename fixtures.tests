@@ -4,8 +4,8 @@ import ./expressions { Law }
 import ./reading
 import ./signatures { Function, Signature, Type }
 
-pub fn law(text: Str) -> Law {
-  signature = Signature(
+pub fn arithmetic() -> Signature {
+  Signature(
     [
       Type { name: "Int", variables: ["x", "y", "z"] },
       Type { name: "Unit", variables: ["u", "v"] },
@@ -19,6 +19,8 @@ pub fn law(text: Str) -> Law {
   ) catch e {
     panic("{e}")
   }
+}
 
-  reading.parse_law(signature, text) catch e { panic("{e}") }
+pub fn law(text: Str) -> Law {
+  reading.parse_law(arithmetic(), text) catch e { panic("{e}") }
 }

@@ -4,7 +4,8 @@
 // so a new expression is run on just enough of them to tell it from the others, and then is
 // compared in full with at most one.
 
-import ./enumeration { Candidate, Catalog, Id, Node }
+import ./enumeration { Candidate, Catalog, Id, Node, is_well_typed }
+import ./signatures { Signature }
 import ./trials { Subject, Trials }
 
 internal type Groups<S: Subject> {
@@ -23,8 +24,8 @@ type Branch<Value> { outcome: Value?, next: Size }
 
 internal type Placement = first_of_its_kind | same_as(Id) | fails_too_often
 
-internal fn Groups.new() -> Groups<S> {
-  Groups { catalog: Catalog(), remembered: Map(), decisions: [], roots: Map() }
+internal fn Groups.new(take signature: Signature) -> Groups<S> {
+  Groups { catalog: Catalog(signature), remembered: Map(), decisions: [], roots: Map() }
 }
 
 // Finds a candidate's group, or keeps it as the first of a new one. One that succeeds on too few
@@ -35,6 +36,12 @@ internal fn Groups.place(
   candidate: Candidate,
   needed_successes: Int,
 ) -> Placement {
+  proved require is_well_typed(@catalog.signature, @catalog.kept, candidate)
+
+  claim @catalog.signature == old @catalog.signature
+  claim @catalog.kept
+    == old @catalog.kept + if result is :first_of_its_kind { [candidate] } else { [] }
+
   node = candidate.node
   if node is :call(_, arguments) {
     for id in arguments { @remember(trials, id) }
@@ -64,6 +71,8 @@ internal fn Groups.place(
 }
 
 fn Groups.start_group(edit self, candidate: Candidate) -> Size {
+  proved require is_well_typed(@catalog.signature, @catalog.kept, candidate)
+
   @decisions.push(:group(@catalog.keep(candidate)))
   @decisions.size - 1
 }

@@ -32,9 +32,9 @@ test "groups agree with running every expression on every trial" {
   trial_count = each(1, 4, 30)
   needed = trial_count.ceil_div(2)
   trials = Trials(signature, Clockwork { buckets: each(1, 2, 5) }, _ => rng.below(5), trial_count)
-  var groups = Groups<Clockwork>.new(), behaviours = List<List<Int?>>()
+  var groups = Groups<Clockwork>.new(signature), behaviours = List<List<Int?>>()
   for size in 1..=7 {
-    for candidate in groups.catalog.candidates(signature, size, 100_000) {
+    for candidate in groups.catalog.candidates(size, 100_000) {
       expression = groups.catalog.expression(candidate.node)
       behaviour = List.filled_by(trial_count, trial => trials.outcome(expression, trial))
       placement = groups.place(trials, candidate, needed)

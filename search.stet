@@ -1,6 +1,6 @@
 // The search for laws: enumerate, group, prune and confirm, a size at a time.
 
-import ./enumeration { Id, Node }
+import ./enumeration { Id, Node, is_well_typed }
 import ./expressions { Expression, Law }
 import ./groups { Groups }
 import ./matching { Bindings, is_instance, is_substitution, substitute }
@@ -62,13 +62,18 @@ internal fn discover<S: Subject>(
   claim Groups.place.calls.size == result.expressions_tried
 
   needed_successes = min(options.min_successes, trials.values.size)
-  var groups = Groups<S>.new(), laws = List<Law>(), rules = Rules(), tried = 0
+  var groups = Groups<S>.new(signature), laws = List<Law>(), rules = Rules(), tried = 0
   for size in 1..=options.max_size {
+    invariant groups.catalog.signature == signature
+
     // Asking for one more than can be afforded shows whether the budget is enough.
     affordable = options.budget - tried
-    candidates = groups.catalog.candidates(signature, size, affordable + 1)
+    candidates = groups.catalog.candidates(size, affordable + 1)
     var proposals = Set<Law>(), duplicates = List<(Node, Id)>()
     for candidate in candidates.first_items(affordable) {
+      invariant groups.catalog.signature == signature
+      invariant every other in candidates { is_well_typed(signature, groups.catalog.kept, other) }
+
       :same_as(id) = groups.place(trials, candidate, needed_successes) else continue
       duplicates.push((candidate.node, id))
       if shortcuts.leads_to(rules, groups.catalog, candidate.node, id, options.pruning_effort) {

@@ -1,5 +1,5 @@
 import ./enumeration { Candidate }
-import ./fixtures { law }
+import ./fixtures { arithmetic, law }
 
 // Keeps an expression and its parts, unless they're already known.
 fn kept(edit catalog: Catalog, expression: Expression) -> Id {
@@ -17,7 +17,7 @@ fn node_of(edit catalog: Catalog, expression: Expression) -> Node {
 
 // `known` has equalities between smaller expressions, which can't be used as rules.
 fn follows(goal: Str, earlier: [Str], known: [Str] = [], effort: Size = 100) -> Bool {
-  var catalog = Catalog(), rules = Rules()
+  var catalog = Catalog(arithmetic()), rules = Rules()
   for text in earlier { rules.learn(law(text)) }
   for text in known {
     id = kept(edit catalog, law(text).right)
