@@ -9,14 +9,31 @@ import ./signatures { Signature }
 import ./trials { Subject, Trials }
 
 internal type Groups<S: Subject> {
-  internal catalog: Catalog,
+  internal readonly catalog: Catalog,
   // What a kept expression gives on each trial. Most are never used as arguments, so this is only
   // filled in when one is.
   remembered: Map<Id, List<S.Value?>>,
   decisions: List<Decision<S.Value>>,
   // The position in `decisions` where each type's tree starts.
   roots: Map<Text, Size>,
+  // The type whose tree each decision is in.
+  owners: ProofOnly<List<Text>> = proof_only([]),
 }
+  // A type's tree only leads to expressions of that type.
+  claim @owners.size == @decisions.size
+  claim every type_name, at in @roots { @owners.get(at) == type_name }
+  claim every at, decision in @decisions {
+    if decision is :group(id) {
+      id < @catalog.kept.size and @catalog.kept[id].type_name == @owners[at]
+    }
+  }
+  claim every at, decision in @decisions {
+    if decision is :fork(_, branches) {
+      every _, similar in branches {
+        every branch in similar { @owners.get(branch.next) == @owners[at] }
+      }
+    }
+  }
 
 // A fork has a branch for each outcome of its trial, filed by fingerprint.
 type Decision<Value> = group(Id) | fork(Size, Map<u64, List<Branch<Value>>>)
@@ -41,6 +58,9 @@ internal fn Groups.place(
   claim @catalog.signature == old @catalog.signature
   claim @catalog.kept
     == old @catalog.kept + if result is :first_of_its_kind { [candidate] } else { [] }
+  claim if result is :same_as(id) {
+    id < @catalog.kept.size and @catalog.kept[id].type_name == candidate.type_name
+  }
 
   node = candidate.node
   if node is :call(_, arguments) {
@@ -54,6 +74,8 @@ internal fn Groups.place(
   }
 
   loop {
+    invariant @owners.get(at) == candidate.type_name
+
     match @decisions[at] {
       :group(id) => {
         trial = @first_difference(trials, node, id) else return :same_as(id)
@@ -70,21 +92,31 @@ internal fn Groups.place(
   }
 }
 
+internal fn Groups.equate(edit self, node: Node, id: Id) { @catalog.equate(node, id) }
+
 fn Groups.start_group(edit self, candidate: Candidate) -> Size {
   proved require is_well_typed(@catalog.signature, @catalog.kept, candidate)
 
   @decisions.push(:group(@catalog.keep(candidate)))
+  @owners = proof_only(@owners + [candidate.type_name])
   @decisions.size - 1
 }
 
 // Puts a fork in a group's place, with the group as its only branch.
 fn Groups.split(edit self, trials: Trials<S>, at: Size, id: Id, trial: Size) {
+  proved require @decisions.get(at) is some(:group(held)) and held == id
+
+  claim identical(@catalog, old @catalog) and @owners == old @owners + [old @owners[at]]
+
   @decisions[at] = :fork(trial, Map())
   @decisions.push(:group(id))
+  @owners = proof_only(@owners + [@owners[at]])
   @add_branch(trials.subject, at, @outcome(trials, @catalog.nodes[id], trial), @decisions.size - 1)
 }
 
 fn Groups.add_branch(edit self, subject: S, at: Size, take outcome: S.Value?, next: Size) {
+  proved require at < @owners.size and @owners.get(next) == @owners[at]
+
   :fork(_, branches) = edit @decisions[at] else panic("only a fork has branches")
   branches.get_or_insert(fingerprint(subject, outcome), []).push(Branch { outcome, next })
 }

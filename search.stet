@@ -103,7 +103,7 @@ internal fn discover<S: Subject>(
     }
 
     // This has to wait until the size is finished, or a law could be derived from itself.
-    for (node, id) in duplicates { groups.catalog.equate(node, id) }
+    for (node, id) in duplicates { groups.equate(node, id) }
   }
 
   Discovery { laws, ending: :complete, expressions_tried: tried }
