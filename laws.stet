@@ -42,6 +42,7 @@ pub fn Lab.new(
 // Searches for laws that pass every trial, smallest first.
 pub fn Lab.discover(self, options: Options = Options {}) -> Discovery {
   claim every law in result.laws { @trials.holds(law) }
+  claim every law in result.laws { @signature.fits(law) }
   claim search.has_no_instances(result.laws)
 
   search.discover(@signature, @trials, options)

@@ -1,12 +1,21 @@
 // Puts expressions in place of variables, and recognizes when that's been done.
 
 import ./expressions { Expression, Law }
+import ./signatures { Signature }
 
 // Most matches fail partway, so nothing is copied until one is used.
 internal type Bindings = Map<Str, read Expression>
 
 // Replaces each variable that has a binding, all at once.
 internal fn substitute(pattern: Expression, bindings: Bindings) -> Expression {
+  claim every signature: Signature {
+    every type_name: Text {
+      if keeps_types(signature, bindings) and signature.has_type(pattern, type_name) {
+        signature.has_type(result, type_name)
+      }
+    }
+  }
+
   match pattern {
     :variable(name) => bindings.get(name) else pattern
     :call(name, arguments) => :call(name, arguments.map(argument => substitute(argument, bindings)))
@@ -83,4 +92,11 @@ spec fn turns_into(pattern: Expression, bindings: Bindings, target: Expression) 
 
 spec fn is_part_of(part: Bindings, whole: Bindings) -> Bool {
   every name, expression in part { whole.get(name) is some(bound) and bound == expression }
+}
+
+// Each variable that has a binding is replaced by an expression of its own type.
+internal spec fn keeps_types(signature: Signature, bindings: Bindings) -> Bool {
+  every variable in signature.variables {
+    if bindings.get(variable.name) is some(bound) { signature.has_type(bound, variable.type_name) }
+  }
 }

@@ -22,4 +22,15 @@ pub Tabulated is Subject {
 
 pub fn discover(lab: Lab<Tabulated>, options: Options) -> Discovery { lab.discover(options) }
 
+// Whatever a search finds, the same lab accepts and passes.
+pub fn replays_its_laws(lab: Lab<Tabulated>, options: Options) -> Bool {
+  claim succeeds and result
+
+  for law in lab.discover(options).laws {
+    if lab.replay(law) is not :passed { return false }
+  }
+
+  true
+}
+
 pub fn replay(lab: Lab<Tabulated>, law: Law) -> Verdict<Int> { lab.replay(law) }

@@ -3,7 +3,7 @@
 import ./enumeration { Id, Node, is_well_typed }
 import ./expressions { Expression, Law }
 import ./groups { Groups }
-import ./matching { Bindings, is_instance, is_substitution, substitute }
+import ./matching { Bindings, is_instance, keeps_types, is_substitution, substitute }
 import ./pruning { Rules }
 import ./reading { deepest_nesting }
 import ./shortcuts
@@ -56,6 +56,7 @@ internal fn discover<S: Subject>(
   options: Options,
 ) -> Discovery {
   claim every law in result.laws { trials.holds(law) }
+  claim every law in result.laws { signature.fits(law) }
   claim has_no_instances(result.laws)
   claim result.expressions_tried <= options.budget
   claim if result.ending is :out_of_budget(_) { result.expressions_tried == options.budget }
@@ -65,6 +66,7 @@ internal fn discover<S: Subject>(
   var groups = Groups<S>.new(signature), laws = List<Law>(), rules = Rules(), tried = 0
   for size in 1..=options.max_size {
     invariant groups.catalog.signature == signature
+    invariant every law in laws { signature.fits(law) }
 
     // Asking for one more than can be afforded shows whether the budget is enough.
     affordable = options.budget - tried
@@ -73,6 +75,7 @@ internal fn discover<S: Subject>(
     for candidate in candidates.first_items(affordable) {
       invariant groups.catalog.signature == signature
       invariant every other in candidates { is_well_typed(signature, groups.catalog.kept, other) }
+      invariant every proposal in proposals { signature.fits(proposal) }
 
       :same_as(id) = groups.place(trials, candidate, needed_successes) else continue
       duplicates.push((candidate.node, id))
@@ -87,6 +90,8 @@ internal fn discover<S: Subject>(
 
     tried += min(candidates.size, affordable)
     for proposal in proposals.keys().sorted_by(preference) {
+      invariant every law in laws { signature.fits(law) }
+
       if laws.any(earlier => is_instance(proposal, earlier)) { continue }
       if rules.imply(proposal, options.pruning_effort) { continue }
       law = confirmed(proposal, trials, needed_successes) else continue
@@ -119,8 +124,15 @@ fn confirmed<S: Subject>(proposal: Law, trials: Trials<S>, needed_successes: Int
 
 // Renames variables so that each type's are met in the signature's order: x, then y, then z.
 fn renamed(signature: Signature, law: Law) -> Law {
+  claim if signature.fits(law) { signature.fits(result) }
+
   var unused = copy signature.variables, new_names = Map<Text, Expression>()
   for name in law.variables() {
+    invariant every other in unused { signature.variables.has(other) }
+    invariant every variable in signature.variables {
+      if new_names.get(variable.name) is some(new) { signature.has_type(new, variable.type_name) }
+    }
+
     variable = signature.variable(name) else panic("a proposal's variables are the signature's")
     at = unused.find_where(other => other.type_name == variable.type_name)
       else panic("a type has as many names as it has variables")
@@ -130,6 +142,7 @@ fn renamed(signature: Signature, law: Law) -> Law {
 
   var bindings = Bindings()
   for name, variable in new_names { bindings[name] = variable }
+  prove keeps_types(signature, bindings)
   Law { ..law, left: substitute(law.left, bindings), right: substitute(law.right, bindings) }
 }
 
