@@ -44,6 +44,9 @@ pub fn Lab.discover(self, options: Options = Options {}) -> Discovery {
   claim every law in result.laws { @trials.holds(law) }
   claim every law in result.laws { @signature.fits(law) }
   claim search.has_no_instances(result.laws)
+  claim search.has_no_typed_instances(@signature, result.laws) by {
+    search.named_types_are_enough(@signature, result.laws)
+  }
 
   search.discover(@signature, @trials, options)
 }

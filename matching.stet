@@ -71,13 +71,16 @@ fn has_sides(general: Law, left: Expression, right: Expression) -> Bool {
   bind(general.left, left, edit bindings) and bind(general.right, right, edit bindings)
 }
 
-// Whether these bindings turn the general law into the other one, either way round.
+// Whether these bindings turn the general law into the other one, which names the same type.
 internal spec fn is_substitution(law: Law, general: Law, bindings: Bindings) -> Bool {
-  law.type_name == general.type_name
-    and ((turns_into(general.left, bindings, law.left)
-        and turns_into(general.right, bindings, law.right))
-      or (turns_into(general.left, bindings, law.right)
-        and turns_into(general.right, bindings, law.left)))
+  law.type_name == general.type_name and gives_sides(general, bindings, law)
+}
+
+// Whether these bindings turn the general law's sides into the other's, either way round.
+internal spec fn gives_sides(general: Law, bindings: Bindings, law: Law) -> Bool {
+  (turns_into(general.left, bindings, law.left) and turns_into(general.right, bindings, law.right))
+    or (turns_into(general.left, bindings, law.right)
+      and turns_into(general.right, bindings, law.left))
 }
 
 spec fn turns_into(pattern: Expression, bindings: Bindings, target: Expression) -> Bool {
@@ -98,5 +101,38 @@ spec fn is_part_of(part: Bindings, whole: Bindings) -> Bool {
 internal spec fn keeps_types(signature: Signature, bindings: Bindings) -> Bool {
   every variable in signature.variables {
     if bindings.get(variable.name) is some(bound) { signature.has_type(bound, variable.type_name) }
+  }
+}
+
+// So comparing the types that two laws name can't hide an instance.
+internal proof fn instances_share_a_type(
+  signature: Signature,
+  law: Law,
+  general: Law,
+  bindings: Bindings,
+) {
+  about keeps_types(signature, bindings), gives_sides(general, bindings, law)
+
+  require signature.fits(law) and signature.fits(general)
+  require keeps_types(signature, bindings) and gives_sides(general, bindings, law)
+
+  claim law.type_name == general.type_name
+
+  side = if turns_into(general.left, bindings, law.left) { law.left } else { law.right }
+  type_is_kept(signature, general.left, bindings, side, general.type_name)
+}
+
+proof fn type_is_kept(
+  signature: Signature,
+  pattern: Expression,
+  bindings: Bindings,
+  target: Expression,
+  type_name: Str,
+) {
+  require keeps_types(signature, bindings) and turns_into(pattern, bindings, target)
+  require signature.has_type(pattern, type_name)
+
+  claim every other: Text {
+    if signature.has_type(target, other) { other == type_name }
   }
 }

@@ -3,7 +3,7 @@
 import ./enumeration { Id, Node, is_well_typed }
 import ./expressions { Expression, Law }
 import ./groups { Groups }
-import ./matching { Bindings, is_instance, keeps_types, is_substitution, substitute }
+import ./matching { Bindings, gives_sides, is_instance, keeps_types, is_substitution, substitute }
 import ./pruning { Rules }
 import ./reading { deepest_nesting }
 import ./shortcuts
@@ -169,4 +169,21 @@ internal spec fn has_no_instances(laws: [Law]) -> Bool {
       every bindings: Bindings { not is_substitution(laws[later], laws[earlier], bindings) }
     }
   }
+}
+
+// The same, judged by the signature's types and not by those that the laws name.
+internal spec fn has_no_typed_instances(signature: Signature, laws: [Law]) -> Bool {
+  every later in 0..laws.size {
+    every earlier in 0..later {
+      every bindings: Bindings {
+        not (keeps_types(signature, bindings) and gives_sides(laws[earlier], bindings, laws[later]))
+      }
+    }
+  }
+}
+
+internal proof fn named_types_are_enough(signature: Signature, laws: [Law]) {
+  require has_no_instances(laws) and every law in laws { signature.fits(law) }
+
+  claim has_no_typed_instances(signature, laws)
 }
