@@ -24,7 +24,7 @@ internal type Catalog {
 }
   claim @kept.size == @nodes.size
   claim every id, node in @nodes { @kept[id].node == node }
-  claim every candidate in @kept { is_well_typed(@signature, @kept, candidate) }
+  claim every candidate in @kept { is_buildable(@signature, @kept, candidate) }
   claim every type_name, shelf in @shelves {
     every symbol_count, ids in shelf {
       every id in ids {
@@ -34,11 +34,17 @@ internal type Catalog {
       }
     }
   }
+  claim every candidate in @kept { candidate.symbol_count >= 1 }
+  claim every id, candidate in @kept {
+    @shelves.get(candidate.type_name) is some(shelf)
+      and shelf.get(candidate.symbol_count) is some(ids)
+      and ids.has(id)
+  }
 
 internal fn Catalog.new(take signature: Signature) -> Catalog { Catalog { signature } }
 
 internal fn Catalog.keep(edit self, candidate: Candidate) -> Id {
-  proved require is_well_typed(@signature, @kept, candidate)
+  proved require is_buildable(@signature, @kept, candidate)
 
   claim result == old @kept.size and @kept == old @kept + [candidate]
   claim @signature == old @signature
@@ -71,7 +77,17 @@ internal fn Catalog.expression(self, node: Node) -> Expression {
 // Returns the first `limit` candidates that have this many symbols. It does no work for the rest,
 // which may be too many to count.
 internal fn Catalog.candidates(self, symbol_count: Int, limit: Int) -> List<Candidate> {
-  claim every candidate in result { is_well_typed(@signature, @kept, candidate) }
+  proved require limit >= 0
+
+  claim every candidate in result {
+    is_buildable(@signature, @kept, candidate) and candidate.symbol_count == symbol_count
+  }
+
+  claim result.size >= limit or every candidate: Candidate {
+    if is_buildable(@signature, @kept, candidate) and candidate.symbol_count == symbol_count {
+      result.has(candidate)
+    }
+  }
 
   var found = List<Candidate>()
   if symbol_count == 1 {
@@ -94,21 +110,64 @@ internal fn Catalog.candidates(self, symbol_count: Int, limit: Int) -> List<Cand
 // Returns the first `limit` ways to fill these parameters with exactly `total` symbols.
 fn Catalog.argument_lists(self, types: [Text], total: Int, limit: Int) -> List<List<Id>> {
   decreases types.size
-  claim every ids in result { have_types(@kept, ids, types) }
+  proved require limit >= 0
+
+  claim every ids in result { @fills(ids, types, total) }
+  claim result.size <= limit
+  claim result.size == limit or every ids: List<Id> {
+    if @fills(ids, types, total) { result.has(ids) }
+  }
 
   // Ruling out dead ends first keeps the work in proportion to what's returned.
   if limit == 0 or not @can_fill(types, total) { return [] }
   [first_type, ..] = types else return [[]]
 
   var lists = List<List<Id>>()
-  for symbol_count, ids in @shelves[first_type] {
+  shelf = @shelves[first_type]
+  for symbol_count, ids in shelf {
+    invariant lists.size < limit and every list in lists { @fills(list, types, total) }
+    invariant every list: List<Id> {
+      if @fills(list, types, total) and not _rest.has(@kept[list[0]].symbol_count) {
+        lists.has(list)
+      }
+    }
+
+    spec before = lists
+
     // allow(deep-input): each parameter takes at least one of the `total` symbols.
     rests = @argument_lists(types[1..], total - symbol_count, limit - lists.size)
+    prove every list: List<Id> {
+      if @fills(list, types, total) and @kept[list[0]].symbol_count == symbol_count {
+        ids.has(list[0]) and (rests.size == limit - lists.size or rests.has(list[1..]))
+      }
+    }
+
     if rests.is_empty() { continue }
-    for id in ids {
-      for rest in rests {
+    for at, id in ids {
+      invariant lists.size < limit and every list in lists { @fills(list, types, total) }
+      invariant every list in before { lists.has(list) }
+      invariant lists.size >= before.size + if at > 0 { rests.size } else { 0 }
+      invariant every list: List<Id> {
+        if list.size > 0 and ids[..at].has(list[0]) and rests.has(list[1..]) { lists.has(list) }
+      }
+
+      spec earlier = lists
+      for done, rest in rests {
+        invariant lists.size < limit and every list in lists { @fills(list, types, total) }
+        invariant every list in earlier { lists.has(list) }
+        invariant lists.size == earlier.size + done
+        invariant every list: List<Id> {
+          if list.size > 0 and list[0] == id and rests[..done].has(list[1..]) { lists.has(list) }
+        }
+
         lists.push([id] + rest)
         if lists.size == limit { return lists }
+      }
+    }
+
+    prove every list: List<Id> {
+      if @fills(list, types, total) and @kept[list[0]].symbol_count == symbol_count {
+        lists.has(list)
       }
     }
   }
@@ -117,30 +176,77 @@ fn Catalog.argument_lists(self, types: [Text], total: Int, limit: Int) -> List<L
 }
 
 fn Catalog.can_fill(self, types: [Text], total: Int) -> Bool {
+  claim every ids: List<Id> {
+    if @fills(ids, types, total) { result }
+  }
+
+  claim if types.is_empty() { result == (total == 0) }
+
   var sums = Set.of([0])
-  for type_name in types {
-    shelf = @shelves.get(type_name) else return false
-    var longer = Set<Int>()
-    for sum in sums {
-      for symbol_count, _ in shelf {
-        if sum + symbol_count <= total { longer.add(sum + symbol_count) }
-      }
+  for at, type_name in types {
+    invariant every ids: List<Id> {
+      if @fills(ids, types, total) { sums.has(symbols_in(@kept, ids[..at])) }
     }
 
-    sums = longer
+    shelf = @shelves.get(type_name) else return false
+    sums = longer_sums(sums, shelf, total)
+    prove every ids: List<Id> {
+      if @fills(ids, types, total) { sums.has(symbols_in(@kept, ids[..at + 1])) }
+    } by {
+      prove shelf.has(@kept[ids[at]].symbol_count)
+      prove symbols_in(@kept, ids[..at + 1])
+        == symbols_in(@kept, ids[..at]) + @kept[ids[at]].symbol_count
+      prove symbols_in(@kept, ids[..at + 1]) <= total
+    }
   }
 
   sums.has(total)
 }
 
+// Adds each of a shelf's sizes to each sum, and keeps those that are within the total.
+fn longer_sums(sums: Set<Int>, shelf: Map<Int, List<Id>>, total: Int) -> Set<Int> {
+  claim every sum in sums {
+    every symbol_count, _ in shelf {
+      if sum + symbol_count <= total { result.has(sum + symbol_count) }
+    }
+  }
+
+  var longer = Set<Int>()
+  for sum in sums {
+    for symbol_count, _ in shelf {
+      if sum + symbol_count <= total { longer.add(sum + symbol_count) }
+    }
+  }
+
+  longer
+}
+
 // The candidate is a variable of its type, or a call that gives its type, on kept expressions of
 // the types that the function takes.
-internal spec fn is_well_typed(
+internal spec fn is_buildable(
   signature: Signature,
   kept: [Candidate],
   candidate: Candidate,
 ) -> Bool {
   has_type(signature, kept, candidate.node, candidate.type_name)
+    and candidate.symbol_count == match candidate.node {
+      :variable(_) => 1
+      :call(_, ids) => 1 + symbols_in(kept, ids)
+    }
+}
+
+spec fn symbols_in(kept: [Candidate], ids: [Id]) -> Int {
+  ids.sum(id => kept.get(id)?.symbol_count else 0)
+}
+
+spec fn Catalog.fills(self, ids: [Id], types: [Text], total: Int) -> Bool {
+  decreases types.size
+  claim result == (have_types(@kept, ids, types) and symbols_in(@kept, ids) == total)
+
+  if types.is_empty() { return ids.is_empty() and total == 0 }
+  id = ids.first() else return false
+  first = @kept.get(id) else return false
+  first.type_name == types[0] and @fills(ids[1..], types[1..], total - first.symbol_count)
 }
 
 spec fn has_type(signature: Signature, kept: [Candidate], node: Node, type_name: Str) -> Bool {

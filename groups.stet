@@ -4,7 +4,7 @@
 // so a new expression is run on just enough of them to tell it from the others, and then is
 // compared in full with at most one.
 
-import ./enumeration { Candidate, Catalog, Id, Node, is_well_typed }
+import ./enumeration { Candidate, Catalog, Id, Node, is_buildable }
 import ./signatures { Signature }
 import ./trials { Subject, Trials }
 
@@ -53,7 +53,7 @@ internal fn Groups.place(
   candidate: Candidate,
   needed_successes: Int,
 ) -> Placement {
-  proved require is_well_typed(@catalog.signature, @catalog.kept, candidate)
+  proved require is_buildable(@catalog.signature, @catalog.kept, candidate)
 
   claim @catalog.signature == old @catalog.signature
   claim @catalog.kept
@@ -95,7 +95,7 @@ internal fn Groups.place(
 internal fn Groups.equate(edit self, node: Node, id: Id) { @catalog.equate(node, id) }
 
 fn Groups.start_group(edit self, candidate: Candidate) -> Size {
-  proved require is_well_typed(@catalog.signature, @catalog.kept, candidate)
+  proved require is_buildable(@catalog.signature, @catalog.kept, candidate)
 
   @decisions.push(:group(@catalog.keep(candidate)))
   @owners = proof_only(@owners + [candidate.type_name])

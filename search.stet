@@ -1,6 +1,6 @@
 // The search for laws: enumerate, group, prune and confirm, a size at a time.
 
-import ./enumeration { Id, Node, is_well_typed }
+import ./enumeration { Id, Node, is_buildable }
 import ./expressions { Expression, Law }
 import ./groups { Groups }
 import ./matching { Bindings, gives_sides, is_instance, keeps_types, is_substitution, substitute }
@@ -74,7 +74,7 @@ internal fn discover<S: Subject>(
     var proposals = Set<Law>(), duplicates = List<(Node, Id)>()
     for candidate in candidates.first_items(affordable) {
       invariant groups.catalog.signature == signature
-      invariant every other in candidates { is_well_typed(signature, groups.catalog.kept, other) }
+      invariant every other in candidates { is_buildable(signature, groups.catalog.kept, other) }
       invariant every proposal in proposals { signature.fits(proposal) }
 
       :same_as(id) = groups.place(trials, candidate, needed_successes) else continue
