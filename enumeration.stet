@@ -49,6 +49,13 @@ internal fn Catalog.keep(edit self, candidate: Candidate) -> Id {
   claim result == old @kept.size and @kept == old @kept + [candidate]
   claim @signature == old @signature
 
+  // It can only be part of something larger.
+  claim every other: Candidate {
+    if other.symbol_count <= candidate.symbol_count {
+      is_buildable(@signature, @kept, other) == is_buildable(@signature, old @kept, other)
+    }
+  }
+
   id = @nodes.size
   @nodes.push(candidate.node)
   @kept = proof_only(@kept + [candidate])

@@ -18,6 +18,8 @@ internal type Groups<S: Subject> {
   roots: Map<Text, Size>,
   // The type whose tree each decision is in.
   owners: ProofOnly<List<Text>> = proof_only([]),
+  // Every candidate that has been tried.
+  internal readonly placed: ProofOnly<List<Candidate>> = proof_only([]),
 }
   // A type's tree only leads to expressions of that type.
   claim @owners.size == @decisions.size
@@ -58,10 +60,19 @@ internal fn Groups.place(
   claim @catalog.signature == old @catalog.signature
   claim @catalog.kept
     == old @catalog.kept + if result is :first_of_its_kind { [candidate] } else { [] }
+  claim @placed == old @placed + [candidate]
+  claim every other: Candidate {
+    if other.symbol_count <= candidate.symbol_count {
+      is_buildable(@catalog.signature, @catalog.kept, other)
+        == is_buildable(@catalog.signature, old @catalog.kept, other)
+    }
+  }
+
   claim if result is :same_as(id) {
     id < @catalog.kept.size and @catalog.kept[id].type_name == candidate.type_name
   }
 
+  @placed = proof_only(@placed + [candidate])
   node = candidate.node
   if node is :call(_, arguments) {
     for id in arguments { @remember(trials, id) }
@@ -73,7 +84,9 @@ internal fn Groups.place(
     return :first_of_its_kind
   }
 
+  spec before = self
   loop {
+    invariant identical(@catalog, before.catalog) and @placed == before.placed
     invariant @owners.get(at) == candidate.type_name
 
     match @decisions[at] {
@@ -106,7 +119,9 @@ fn Groups.start_group(edit self, candidate: Candidate) -> Size {
 fn Groups.split(edit self, trials: Trials<S>, at: Size, id: Id, trial: Size) {
   proved require @decisions.get(at) is some(:group(held)) and held == id
 
-  claim identical(@catalog, old @catalog) and @owners == old @owners + [old @owners[at]]
+  claim identical(@catalog, old @catalog)
+    and @placed == old @placed
+    and @owners == old @owners + [old @owners[at]]
 
   @decisions[at] = :fork(trial, Map())
   @decisions.push(:group(id))
@@ -183,6 +198,16 @@ fn Groups.outcome(self, trials: Trials<S>, node: Node, trial: Int) -> S.Value? {
       var values = List<S.Value>()
       for id in arguments { values.push(try @remembered[id][trial]) }
       trials.subject.evaluate(name, values)
+    }
+  }
+}
+
+// Everything of up to this size that can be built from the kept expressions has been tried.
+internal spec fn Groups.has_finished(self, size: Int) -> Bool {
+  every candidate: Candidate {
+    if candidate.symbol_count <= size
+        and is_buildable(@catalog.signature, @catalog.kept, candidate) {
+      @placed.has(candidate)
     }
   }
 }

@@ -4,6 +4,7 @@
 pub module
 
 import ./expressions
+import ./groups { Groups }
 import ./reading
 import ./search
 import ./signatures
@@ -48,7 +49,13 @@ pub fn Lab.discover(self, options: Options = Options {}) -> Discovery {
     search.named_types_are_enough(@signature, result.laws)
   }
 
-  search.discover(@signature, @trials, options)
+  claim result.expressions_tried <= options.budget and result.laws.size <= options.max_laws
+
+  // So what the search claims about how it ended holds here too.
+  claim last search.discover(_, _, given, _) returned found and given == options and found == result
+
+  var groups = Groups<S>.new(@signature)
+  search.discover(@signature, @trials, options, edit groups)
 }
 
 // Reads a law from the text that it prints as.

@@ -1,6 +1,6 @@
 // The search for laws: enumerate, group, prune and confirm, a size at a time.
 
-import ./enumeration { Id, Node, is_buildable }
+import ./enumeration { Candidate, Id, Node, is_buildable }
 import ./expressions { Expression, Law }
 import ./groups { Groups }
 import ./matching { Bindings, gives_sides, is_instance, keeps_types, is_substitution, substitute }
@@ -50,21 +50,35 @@ pub Discovery is Shown {
   }
 }
 
+// `groups` starts out empty. It's a parameter so that a claim can say what was tried.
 internal fn discover<S: Subject>(
   signature: Signature,
   trials: Trials<S>,
   options: Options,
+  edit groups: Groups<S>,
 ) -> Discovery {
+  proved require groups.catalog.signature == signature
+
   claim every law in result.laws { trials.holds(law) }
   claim every law in result.laws { signature.fits(law) }
   claim has_no_instances(result.laws)
   claim result.expressions_tried <= options.budget
   claim if result.ending is :out_of_budget(_) { result.expressions_tried == options.budget }
   claim Groups.place.calls.size == result.expressions_tried
+  claim groups.catalog.signature == signature
+  claim match result.ending {
+    :complete => groups.has_finished(options.max_size)
+    :out_of_budget(size) | :too_many_laws(size) =>
+      1 <= size <= options.max_size and groups.has_finished(size - 1)
+  }
+
+  claim result.laws.size <= options.max_laws
+  claim if result.ending is :too_many_laws(_) { result.laws.size == options.max_laws }
 
   needed_successes = min(options.min_successes, trials.values.size)
-  var groups = Groups<S>.new(signature), laws = List<Law>(), rules = Rules(), tried = 0
-  for size in 1..=options.max_size {
+  var laws = List<Law>(), rules = Rules(), tried = 0
+  for size in 1..options.max_size + 1 {
+    invariant groups.has_finished(size - 1)
     invariant groups.catalog.signature == signature
     invariant every law in laws { signature.fits(law) }
 
@@ -72,9 +86,17 @@ internal fn discover<S: Subject>(
     affordable = options.budget - tried
     candidates = groups.catalog.candidates(size, affordable + 1)
     var proposals = Set<Law>(), duplicates = List<(Node, Id)>()
-    for candidate in candidates.first_items(affordable) {
+    spec before = groups
+    for at, candidate in candidates.first_items(affordable) {
+      invariant groups.placed == before.placed + candidates[..at]
+      invariant every other: Candidate {
+        if other.symbol_count <= size {
+          is_buildable(signature, groups.catalog.kept, other)
+            == is_buildable(signature, before.catalog.kept, other)
+        }
+      }
+
       invariant groups.catalog.signature == signature
-      invariant every other in candidates { is_buildable(signature, groups.catalog.kept, other) }
       invariant every proposal in proposals { signature.fits(proposal) }
 
       :same_as(id) = groups.place(trials, candidate, needed_successes) else continue
@@ -108,7 +130,12 @@ internal fn discover<S: Subject>(
     }
 
     // This has to wait until the size is finished, or a law could be derived from itself.
-    for (node, id) in duplicates { groups.equate(node, id) }
+    prove groups.has_finished(size)
+    for (node, id) in duplicates {
+      invariant groups.catalog.signature == signature and groups.has_finished(size)
+
+      groups.equate(node, id)
+    }
   }
 
   Discovery { laws, ending: :complete, expressions_tried: tried }
