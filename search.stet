@@ -75,10 +75,20 @@ internal fn discover<S: Subject>(
   claim result.laws.size <= options.max_laws
   claim if result.ending is :too_many_laws(_) { result.laws.size == options.max_laws }
 
+  // Unless it says that there are too many laws, it looked at every proposal and left none out.
+  claim if result.ending is not :too_many_laws(_) {
+    has_considered_all_but([]) and has_every_new_law(result.laws)
+  }
+
+  claim if result.ending is :too_many_laws(_) {
+    last new_law(_, earlier, _, _, _) returned some(_) and earlier == result.laws
+  }
+
   needed_successes = min(options.min_successes, trials.values.size)
   var laws = List<Law>(), rules = Rules(), tried = 0
   for size in 1..options.max_size + 1 {
     invariant groups.has_finished(size - 1)
+    invariant has_considered_all_but([]) and has_every_new_law(laws)
     invariant groups.catalog.signature == signature
     invariant every law in laws { signature.fits(law) }
 
@@ -98,6 +108,7 @@ internal fn discover<S: Subject>(
 
       invariant groups.catalog.signature == signature
       invariant every proposal in proposals { signature.fits(proposal) }
+      invariant has_considered_all_but(proposals.keys())
 
       :same_as(id) = groups.place(trials, candidate, needed_successes) else continue
       duplicates.push((candidate.node, id))
@@ -111,12 +122,12 @@ internal fn discover<S: Subject>(
     }
 
     tried += min(candidates.size, affordable)
-    for proposal in proposals.keys().sorted_by(preference) {
+    preferred = proposals.keys().sorted_by(preference)
+    for at, proposal in preferred {
+      invariant has_considered_all_but(preferred[at..]) and has_every_new_law(laws)
       invariant every law in laws { signature.fits(law) }
 
-      if laws.any(earlier => is_instance(proposal, earlier)) { continue }
-      if rules.imply(proposal, options.pruning_effort) { continue }
-      law = confirmed(proposal, trials, needed_successes) else continue
+      law = new_law(proposal, laws, rules, trials, options) else continue
       if laws.size == options.max_laws {
         return Discovery { laws, ending: :too_many_laws(size), expressions_tried: tried }
       }
@@ -139,6 +150,19 @@ internal fn discover<S: Subject>(
   }
 
   Discovery { laws, ending: :complete, expressions_tried: tried }
+}
+
+// Returns none if the proposal follows from the laws so far, or turns out not to hold.
+fn new_law<S: Subject>(
+  proposal: Law,
+  laws: [Law],
+  rules: Rules,
+  trials: Trials<S>,
+  options: Options,
+) -> Law? {
+  if laws.any(earlier => is_instance(proposal, earlier)) { return none }
+  if rules.imply(proposal, options.pruning_effort) { return none }
+  confirmed(proposal, trials, min(options.min_successes, trials.values.size))
 }
 
 // A proposal has to be tried again, because renaming gave its variables other values. If it doesn't
@@ -213,4 +237,17 @@ internal proof fn named_types_are_enough(signature: Signature, laws: [Law]) {
   require has_no_instances(laws) and every law in laws { signature.fits(law) }
 
   claim has_no_typed_instances(signature, laws)
+}
+
+// Each proposal that has been made was given to `new_law`, unless it's one of those still waiting.
+spec fn has_considered_all_but(waiting: [Law]) -> Bool {
+  not any renamed(_, _) returned proposal {
+    not (waiting.has(proposal) or new_law(proposal: proposal) called)
+  }
+}
+
+spec fn has_every_new_law(laws: [Law]) -> Bool {
+  every new_law(_, _, _, _, _) returned found {
+    if found is some(law) { laws.has(law) }
+  }
 }

@@ -173,6 +173,22 @@ test "a budget is kept to, and changes nothing in the sizes that were finished" 
   }
 }
 
+test "max_laws only cuts the list short, and the ending says if it did" (case: Case) {
+  (algebra, trials) = case.setting()
+  lab = lab_of(algebra, trials)
+  full = lab.discover(case.options())
+  count = full.laws.size
+  for max_laws in [0, count / 2, max(count - 1, 0), count] {
+    limited = lab.discover(Options { ..case.options(), max_laws })
+    if full.laws.get(max_laws) is some(next) {
+      expect limited.laws == full.laws[..max_laws]
+      expect limited.ending == :too_many_laws(next.left.symbol_count())
+    } else {
+      expect limited == full
+    }
+  }
+}
+
 test "a replay against other code passes or shows values that break the law" (case: Case) {
   (algebra, trials) = case.setting()
   (changed, _) = Case { ..case, seed: case.seed +% 1 }.setting()
