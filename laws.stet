@@ -80,8 +80,36 @@ pub fn Lab.replay(self, law: Law) -> Verdict<S.Value> fails LawError {
 // Replays the law on each line, and returns a counterexample for each one that's broken. Skips
 // blank lines, and comments, which begin with `# `.
 pub fn Lab.replay_all(self, text: Str) -> List<Counterexample<S.Value>> fails LawError {
-  reading.parse_laws(@signature, text).filter_map(law => match @trials.judge(law) {
-    :passed => none
-    :broken(counterexample) => counterexample
-  })
+  spec lines = reading.law_lines(text)
+
+  claim succeeds == every line in lines { reading.parse_law(@signature, line.trim()) succeeds }
+
+  // A test that passes has no broken law on any of its lines.
+  claim if succeeds {
+    result.is_empty() == every line in lines {
+      reading.parse_law(@signature, line.trim()) returns law and @trials.holds(law)
+    }
+  }
+
+  // Each broken law is shown once for each of its lines, in order, with values that break it.
+  claim if succeeds and reading.parse_laws(@signature, text) returns laws {
+    result.map(shown => shown.law) == laws.filter(law => not @trials.holds(law))
+  }
+
+  claim if succeeds {
+    every shown in result {
+      @trials.is_broken_by(shown.law, shown) and @trials.reproduces(shown)
+    }
+  }
+
+  var counterexamples = List<Counterexample<S.Value>>()
+  laws = reading.parse_laws(@signature, text)
+  for at, law in laws {
+    invariant counterexamples.map(shown => shown.law)
+      == laws[..at].filter(done => not @trials.holds(done))
+
+    if @replay(law) is :broken(shown) { counterexamples.push(shown) }
+  }
+
+  counterexamples
 }

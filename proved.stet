@@ -34,3 +34,7 @@ pub fn replays_its_laws(lab: Lab<Tabulated>, options: Options) -> Bool {
 }
 
 pub fn replay(lab: Lab<Tabulated>, law: Law) -> Verdict<Int> { lab.replay(law) }
+
+pub fn replay_all(lab: Lab<Tabulated>, text: Str) -> List<Counterexample<Int>> {
+  lab.replay_all(text)
+}

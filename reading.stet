@@ -18,13 +18,28 @@ type Misfit { problem: Text }
 
 // Reads one law from each line that isn't blank or a comment, which begins with `# `.
 internal fn parse_laws(signature: Signature, text: Str) -> List<Law> fails LawError {
+  claim succeeds == every line in law_lines(text) { parse_law(signature, line.trim()) succeeds }
+  claim if succeeds {
+    every law in result { signature.fits(law) }
+  }
+
+  claim if succeeds {
+    result.size == law_lines(text).size and every at, line in law_lines(text) {
+      parse_law(signature, line.trim()) returns law and law == result[at]
+    }
+  }
+
   var laws = List<Law>()
-  for line in text.lines() {
-    if line.words().first() is none or line.words().first() == "#" { continue }
+  for line in text.lines().filter(line => line.words().first() is some(word) and word != "#") {
     laws.push(parse_law(signature, line.trim()))
   }
 
   laws
+}
+
+// The lines that are neither blank nor comments.
+internal spec fn law_lines(text: Str) -> [Str] {
+  text.lines().filter(line => not line.word_list().is_empty() and line.word_list()[0] != "#")
 }
 
 internal fn parse_law(signature: Signature, text: Str) -> Law fails LawError {

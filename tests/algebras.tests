@@ -207,6 +207,18 @@ test "a replay against other code passes or shows values that break the law" (ca
   }
 }
 
+test "replay_all shows just what replay does, whatever is between the laws" (case: Case) {
+  (algebra, trials) = case.setting()
+  (changed, _) = Case { ..case, seed: case.seed +% 1 }.setting()
+  lab = lab_of(changed, trials)
+  found = lab_of(algebra, trials).discover(case.options()).laws
+  broken = found.filter_map(law => if lab.replay(law) is :broken(shown) { shown } else { none })
+  expect broken.all(shown => shown.values.keys() == shown.law.variables())
+  for separator in ["\n", "\r\n", " \n\n\t# x = y\n#\n  "] {
+    expect lab.replay_all(found.map(law => "{law}").join(separator)) == broken
+  }
+}
+
 // Every expression of a type that has exactly this many symbols.
 fn every_expression(sort: Str, size: Int) -> List<Expression> {
   var all = List<Expression>()
