@@ -37,11 +37,16 @@ pub fn Lab.new(
   generate: fn(Str) -> S.Value,
   trial_count: TrialCount = 200,
 ) -> Lab<S> {
+  claim result.signature == signature and result.trials.values.size == trial_count
+  claim every trial in result.trials.values {
+    every variable in signature.variables { trial.has(variable.name) }
+  }
+
   Lab { trials: trials.Trials.new(signature, subject, generate, trial_count), signature }
 }
 
 // Searches for laws that pass every trial, smallest first.
-pub fn Lab.discover(self, options: Options = Options {}) -> Discovery {
+pub fn Lab.discover(self, options: Options = Options {}) -> Discovery uses nothing {
   claim every law in result.laws { @trials.holds(law) }
   claim every law in result.laws { @signature.fits(law) }
   claim search.has_no_instances(result.laws)
@@ -69,6 +74,7 @@ pub fn Lab.parse(self, text: Str) -> Law fails LawError {
 // signature, as when one of its functions has been removed.
 pub fn Lab.replay(self, law: Law) -> Verdict<S.Value> fails LawError {
   claim succeeds == @signature.fits(law)
+  claim before trials.Trials.judge(_, run) { @signature.fits(run) }
   claim if succeeds { (result is :passed) == @trials.holds(law) }
   claim if succeeds and result is :broken(shown) { @trials.is_broken_by(law, shown) }
   claim if succeeds and result is :broken(shown) { @trials.reproduces(shown) }
@@ -83,6 +89,8 @@ pub fn Lab.replay_all(self, text: Str) -> List<Counterexample<S.Value>> fails La
   spec lines = reading.law_lines(text)
 
   claim succeeds == every line in lines { reading.parse_law(@signature, line.trim()) succeeds }
+
+  claim before trials.Trials.judge(_, run) { @signature.fits(run) }
 
   // A test that passes has no broken law on any of its lines.
   claim if succeeds {

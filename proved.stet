@@ -1,7 +1,9 @@
 // This file is only here for its proofs. A generic function is proved for the types that it's
 // given, so this gives the package a subject that can behave like any other.
 
-import ./laws { Counterexample, Discovery, Lab, Law, Options, Subject, Verdict }
+import ./laws {
+  Counterexample, Discovery, Lab, Law, Options, Signature, Subject, TrialCount, Verdict,
+}
 
 // The proofs hold whatever is in these tables, so they cover functions that fail, and comparisons
 // that aren't symmetric or transitive.
@@ -37,4 +39,14 @@ pub fn replay(lab: Lab<Tabulated>, law: Law) -> Verdict<Int> { lab.replay(law) }
 
 pub fn replay_all(lab: Lab<Tabulated>, text: Str) -> List<Counterexample<Int>> {
   lab.replay_all(text)
+}
+
+pub fn new_lab(
+  signature: Signature,
+  subject: Tabulated,
+  values: [Int],
+  count: TrialCount,
+) -> Lab<Tabulated> {
+  var left = copy values
+  Lab(signature, subject, _ => left.pop() else 0, count)
 }

@@ -62,6 +62,11 @@ internal fn discover<S: Subject>(
   claim every law in result.laws { trials.holds(law) }
   claim every law in result.laws { signature.fits(law) }
   claim has_no_instances(result.laws)
+  claim before Trials.judge(_, law) { signature.fits(law) }
+  claim before Trials.successes(_, side) {
+    any type_name: Text { signature.has_type(side, type_name) }
+  }
+
   claim result.expressions_tried <= options.budget
   claim if result.ending is :out_of_budget(_) { result.expressions_tried == options.budget }
   claim Groups.place.calls.size == result.expressions_tried

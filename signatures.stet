@@ -39,13 +39,19 @@ SignatureError is Shown {
 }
 
 pub fn Signature.new(types: [Type], functions: [Function]) -> Signature fails SignatureError {
+  // It holds just what was described.
+  claim if succeeds { result.functions == functions }
+  claim if succeeds { result.variables == types.flat_map(variables_of) }
+
   var type_names = Set<Text>(), names = Set<Text>(), variables = List<Variable>()
-  for described in types {
+  for at, described in types {
+    invariant variables == types[..at].flat_map(variables_of)
     invariant variables.all_distinct(variable => variable.name)
     invariant every variable in variables { names.has(variable.name) }
 
     if not type_names.add(described.name) { fail :duplicate_type(described.name) }
-    for name in described.variables {
+    for done, name in described.variables {
+      invariant variables == types[..at].flat_map(variables_of) + variables_of(described)[..done]
       invariant variables.all_distinct(variable => variable.name)
       invariant every variable in variables { names.has(variable.name) }
 
@@ -110,4 +116,8 @@ internal spec fn Signature.has_type(self, expression: Expression, type_name: Str
         and every at in 0..arguments.size { @has_type(arguments[at], function.takes[at]) }
     }
   }
+}
+
+spec fn variables_of(described: Type) -> [Variable] {
+  described.variables.map(name => Variable { name, type_name: described.name })
 }
