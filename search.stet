@@ -61,6 +61,7 @@ internal fn discover<S: Subject>(
 
   claim every law in result.laws { trials.holds(law) }
   claim every law in result.laws { signature.fits(law) }
+  claim every law in result.laws { has_enough_successes(law, trials, options.min_successes) }
   claim has_no_instances(result.laws)
   claim before Trials.judge(_, law) { signature.fits(law) }
   claim before Trials.successes(_, side) {
@@ -165,6 +166,8 @@ fn new_law<S: Subject>(
   trials: Trials<S>,
   options: Options,
 ) -> Law? {
+  claim if result is some(law) { has_enough_successes(law, trials, options.min_successes) }
+
   if laws.any(earlier => is_instance(proposal, earlier)) { return none }
   if rules.imply(proposal, options.pruning_effort) { return none }
   confirmed(proposal, trials, min(options.min_successes, trials.values.size))
@@ -216,6 +219,16 @@ fn depth(expression: Expression) -> Int {
   var deepest = 0
   for argument in arguments { deepest = max(deepest, depth(argument)) }
   1 + deepest
+}
+
+// A law says `unless both fail` just if a trial fails, and it then has this many that don't.
+spec fn has_enough_successes<S: Subject>(law: Law, trials: Trials<S>, min_successes: Int) -> Bool {
+  successes = trials.success_count(law.left)
+  if law.may_fail {
+    min_successes <= successes < trials.values.size
+  } else {
+    successes == trials.values.size
+  }
 }
 
 // No law is an earlier one with expressions put in place of its variables.

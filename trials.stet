@@ -78,6 +78,8 @@ internal fn Trials.outcome(self, expression: Expression, trial: Int) -> S.Value?
 }
 
 internal fn Trials.successes(self, expression: Expression) -> Int {
+  claim result == @success_count(expression)
+
   var count = 0
   for trial in 0..@values.size {
     if @outcome(expression, trial) is not none { count += 1 }
@@ -159,6 +161,10 @@ spec fn Trials.agrees(self, law: Law, trial: Int) -> Bool {
     (none, none) => law.may_fail
     else => false
   }
+}
+
+internal spec fn Trials.success_count(self, expression: Expression) -> Int {
+  range_list(0, @values.size).count(trial => @meaning(expression, trial) is not none)
 }
 
 spec fn Trials.ever_succeeds(self, law: Law) -> Bool {
