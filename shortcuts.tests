@@ -42,6 +42,10 @@ test "new arguments are looked up" {
   expect not follows("(x + z) + y = x + (y + z)", associates)
 }
 
+test "reaching some other expression isn't enough" {
+  expect follows("y + 0 = y", ["x + 0 = x"]) and not follows("y + 0 = z", ["x + 0 = x"])
+}
+
 test "a pattern has to match in full" {
   expect follows("-(y) * -(y) = -(y)", ["x * x = x"])
   expect not follows("-(y) * -(z) = -(y)", ["x * x = x"])

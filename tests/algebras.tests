@@ -202,6 +202,8 @@ test "a replay against other code passes or shows values that break the law" (ca
     }
 
     expect not holds and (never_succeeds or not agrees(law, changed, shown.values))
+    first = trials.first_where(values => not agrees(law, changed, values)) else trials[0]
+    expect shown.values.all((name, value) => value == first[name])
     expect shown.left == value_of(law.left, changed, shown.values)
     expect shown.right == value_of(law.right, changed, shown.values)
   }

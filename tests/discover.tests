@@ -1,4 +1,4 @@
-import laws { Function, Lab, Options, Signature, Subject, Type }
+import laws { Function, Lab, Options, Signature, Subject, SymbolCount, Type }
 import random
 import ./subjects { lab_of }
 
@@ -107,6 +107,26 @@ test "the largest options are safe" {
 test "an empty signature has no laws" {
   found = Lab(Signature([], []), Measures {}, _ => panic("nothing to generate")).discover()
   expect found.laws == [] and found.ending == :complete and found.expressions_tried == 0
+}
+
+// Its one function counts up, and wraps around at `size`.
+data Dial { size: Int }
+
+Dial is Subject {
+  fn evaluate(self, _name: Str, arguments: [Int]) -> Int? { (arguments[0] + 1) % @size }
+  fn is_same(self, a: Int, b: Int) -> Bool { a == b }
+}
+
+test "the deepest law that any max_size allows reads back" {
+  var max_size: SymbolCount = 1
+  while SymbolCount.of(max_size + 1) is some(larger) { max_size = larger }
+  turns = max_size - 1
+  turn = Function { name: "turn", takes: ["Dial"], returns: "Dial" }
+  signature = Signature([Type { name: "Dial", variables: ["d"] }], [turn])
+  lab = Lab(signature, Dial { size: turns }, _ => 0, 1)
+  found = lab.discover(Options { max_size })
+  expect "{found}" == "turn(".repeat(turns) + "d" + ")".repeat(turns) + " = d"
+  expect lab.parse("{found}") == found.laws[0] and lab.replay_all("{found}") == []
 }
 
 // Floats, which count as the same if they're close.
