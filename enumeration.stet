@@ -151,18 +151,14 @@ fn Catalog.argument_lists(self, types: [Text], total: Int, limit: Int) -> List<L
 
     if rests.is_empty() { continue }
     for at, id in ids {
-      invariant lists.size < limit and every list in lists { @fills(list, types, total) }
       invariant every list in before { lists.has(list) }
       invariant lists.size >= before.size + if at > 0 { rests.size } else { 0 }
       invariant every list: List<Id> {
         if list.size > 0 and ids[..at].has(list[0]) and rests.has(list[1..]) { lists.has(list) }
       }
 
-      spec earlier = lists
       for done, rest in rests {
         invariant lists.size < limit and every list in lists { @fills(list, types, total) }
-        invariant every list in earlier { lists.has(list) }
-        invariant lists.size == earlier.size + done
         invariant every list: List<Id> {
           if list.size > 0 and list[0] == id and rests[..done].has(list[1..]) { lists.has(list) }
         }

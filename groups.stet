@@ -84,9 +84,7 @@ internal fn Groups.place(
     return :first_of_its_kind
   }
 
-  spec before = self
   loop {
-    invariant identical(@catalog, before.catalog) and @placed == before.placed
     invariant @owners.get(at) == candidate.type_name
 
     match @decisions[at] {

@@ -50,9 +50,7 @@ pub fn Lab.discover(self, options: Options = Options {}) -> Discovery uses nothi
   claim every law in result.laws { @trials.holds(law) }
   claim every law in result.laws { @signature.fits(law) }
   claim search.has_no_instances(result.laws)
-  claim search.has_no_typed_instances(@signature, result.laws) by {
-    search.named_types_are_enough(@signature, result.laws)
-  }
+  claim search.has_no_typed_instances(@signature, result.laws)
 
   claim result.expressions_tried <= options.budget and result.laws.size <= options.max_laws
 
@@ -112,10 +110,7 @@ pub fn Lab.replay_all(self, text: Str) -> List<Counterexample<S.Value>> fails La
 
   var counterexamples = List<Counterexample<S.Value>>()
   laws = reading.parse_laws(@signature, text)
-  for at, law in laws {
-    invariant counterexamples.map(shown => shown.law)
-      == laws[..at].filter(done => not @trials.holds(done))
-
+  for law in laws {
     if @replay(law) is :broken(shown) { counterexamples.push(shown) }
   }
 

@@ -117,22 +117,4 @@ internal proof fn instances_share_a_type(
   require keeps_types(signature, bindings) and gives_sides(general, bindings, law)
 
   claim law.type_name == general.type_name
-
-  side = if turns_into(general.left, bindings, law.left) { law.left } else { law.right }
-  type_is_kept(signature, general.left, bindings, side, general.type_name)
-}
-
-proof fn type_is_kept(
-  signature: Signature,
-  pattern: Expression,
-  bindings: Bindings,
-  target: Expression,
-  type_name: Str,
-) {
-  require keeps_types(signature, bindings) and turns_into(pattern, bindings, target)
-  require signature.has_type(pattern, type_name)
-
-  claim every other: Text {
-    if signature.has_type(target, other) { other == type_name }
-  }
 }

@@ -251,12 +251,6 @@ internal spec fn has_no_typed_instances(signature: Signature, laws: [Law]) -> Bo
   }
 }
 
-internal proof fn named_types_are_enough(signature: Signature, laws: [Law]) {
-  require has_no_instances(laws) and every law in laws { signature.fits(law) }
-
-  claim has_no_typed_instances(signature, laws)
-}
-
 // Each proposal that has been made was given to `new_law`, unless it's one of those still waiting.
 spec fn has_considered_all_but(waiting: [Law]) -> Bool {
   not any renamed(_, _) returned proposal {

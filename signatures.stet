@@ -53,7 +53,6 @@ pub fn Signature.new(types: [Type], functions: [Function]) -> Signature fails Si
     for done, name in described.variables {
       invariant variables == types[..at].flat_map(variables_of) + variables_of(described)[..done]
       invariant variables.all_distinct(variable => variable.name)
-      invariant every variable in variables { names.has(variable.name) }
 
       reserve_name(edit names, name)
       variables.push(Variable { name, type_name: described.name })
@@ -61,7 +60,6 @@ pub fn Signature.new(types: [Type], functions: [Function]) -> Signature fails Si
   }
 
   for at, function in functions {
-    invariant functions[..at].all_distinct(earlier => earlier.name)
     invariant every earlier in functions[..at] { names.has(earlier.name) }
 
     reserve_name(edit names, function.name)

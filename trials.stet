@@ -126,14 +126,7 @@ fn only<Value: Copy + Owned>(names: [Text], values: Map<Text, Value>) -> Map<Tex
   }
 
   var chosen = Map<Text, Value>()
-  for at, name in names {
-    invariant every other: Text { chosen.has(other) == names[..at].has(other) }
-    invariant every other: Text {
-      if chosen.has(other) { identical(chosen.get(other), values.get(other)) }
-    }
-
-    chosen[name] = values[name]
-  }
+  for name in names { chosen[name] = values[name] }
 
   chosen
 }
