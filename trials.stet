@@ -63,8 +63,6 @@ internal fn Trials.new(
 
 // Returns none if any call in the expression fails.
 internal fn Trials.outcome(self, expression: Expression, trial: Int) -> S.Value? {
-  proved require 0 <= trial < @values.size
-
   claim identical(result, @meaning(expression, trial))
 
   match expression {
@@ -106,8 +104,6 @@ internal fn Trials.judge(self, law: Law) -> Verdict<S.Value> {
 }
 
 fn Trials.counterexample(self, law: Law, trial: Int) -> Counterexample<S.Value> {
-  proved require 0 <= trial < @values.size
-
   claim @shows(law, trial, result)
   claim @reproduces(result)
 
@@ -134,7 +130,7 @@ fn only<Value: Copy + Owned>(names: [Text], values: Map<Text, Value>) -> Map<Tex
 // The claims are written in terms of these definitions, which are never compiled.
 
 spec fn Trials.meaning(self, expression: Expression, trial: Int) -> S.Value? {
-  @value_of(expression, try @values.get(trial))
+  @value_of(expression, @values.get(trial) else Map())
 }
 
 spec fn Trials.value_of(self, expression: Expression, values: Map<Text, S.Value>) -> S.Value? {
