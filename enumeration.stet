@@ -25,6 +25,8 @@ internal type Catalog {
   claim @kept.size == @nodes.size
   claim every id, node in @nodes { @kept[id].node == node }
   claim every candidate in @kept { is_buildable(@signature, @kept, candidate) }
+  claim every candidate in @kept { candidate.symbol_count >= 1 }
+  // Each id is on the right shelf, and none is missing.
   claim every type_name, shelf in @shelves {
     every symbol_count, ids in shelf {
       every id in ids {
@@ -34,7 +36,6 @@ internal type Catalog {
       }
     }
   }
-  claim every candidate in @kept { candidate.symbol_count >= 1 }
   claim every id, candidate in @kept {
     @shelves.get(candidate.type_name) is some(shelf)
       and shelf.get(candidate.symbol_count) is some(ids)
@@ -132,6 +133,7 @@ fn Catalog.argument_lists(self, types: [Text], total: Int, limit: Int) -> List<L
   var lists = List<List<Id>>()
   shelf = @shelves[first_type]
   for symbol_count, ids in shelf {
+    // `lists` has every way that starts with one of the sizes that are done.
     invariant lists.size < limit and every list in lists { @fills(list, types, total) }
     invariant every list: List<Id> {
       if @fills(list, types, total) and not _rest.has(@kept[list[0]].symbol_count) {
@@ -151,8 +153,9 @@ fn Catalog.argument_lists(self, types: [Text], total: Int, limit: Int) -> List<L
 
     if rests.is_empty() { continue }
     for at, id in ids {
-      invariant every list in before { lists.has(list) }
+      // If the limit cut `rests` short, the first id will use up the limit here too.
       invariant lists.size >= before.size + if at > 0 { rests.size } else { 0 }
+      invariant every list in before { lists.has(list) }
       invariant every list: List<Id> {
         if list.size > 0 and ids[..at].has(list[0]) and rests.has(list[1..]) { lists.has(list) }
       }
@@ -225,7 +228,7 @@ fn longer_sums(sums: Set<Int>, shelf: Map<Int, List<Id>>, total: Int) -> Set<Int
 }
 
 // The candidate is a variable of its type, or a call that gives its type, on kept expressions of
-// the types that the function takes.
+// the types that the function takes. Its symbol count is right too.
 internal spec fn is_buildable(
   signature: Signature,
   kept: [Candidate],
@@ -242,6 +245,7 @@ spec fn symbols_in(kept: [Candidate], ids: [Id]) -> Int {
   ids.sum(id => kept.get(id)?.symbol_count else 0)
 }
 
+// This recurses as `argument_lists` does, and its claim says what it comes to.
 spec fn Catalog.fills(self, ids: [Id], types: [Text], total: Int) -> Bool {
   decreases types.size
   claim result == (have_types(@kept, ids, types) and symbols_in(@kept, ids) == total)

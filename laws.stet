@@ -51,7 +51,6 @@ pub fn Lab.discover(self, options: Options = Options {}) -> Discovery uses nothi
   claim every law in result.laws { @signature.fits(law) }
   claim search.has_no_instances(result.laws)
   claim search.has_no_typed_instances(@signature, result.laws)
-
   claim result.expressions_tried <= options.budget and result.laws.size <= options.max_laws
 
   // So what the search claims about how it ended holds here too.
@@ -87,7 +86,6 @@ pub fn Lab.replay_all(self, text: Str) -> List<Counterexample<S.Value>> fails La
   spec lines = reading.law_lines(text)
 
   claim succeeds == every line in lines { reading.parse_law(@signature, line.trim()) succeeds }
-
   claim before trials.Trials.judge(_, run) { @signature.fits(run) }
 
   // A test that passes has no broken law on any of its lines.
@@ -109,8 +107,7 @@ pub fn Lab.replay_all(self, text: Str) -> List<Counterexample<S.Value>> fails La
   }
 
   var counterexamples = List<Counterexample<S.Value>>()
-  laws = reading.parse_laws(@signature, text)
-  for law in laws {
+  for law in reading.parse_laws(@signature, text) {
     if @replay(law) is :broken(shown) { counterexamples.push(shown) }
   }
 

@@ -104,7 +104,7 @@ internal spec fn keeps_types(signature: Signature, bindings: Bindings) -> Bool {
   }
 }
 
-// So comparing the types that two laws name can't hide an instance.
+// If two laws fit the signature, comparing the types that they name can't hide an instance.
 internal proof fn instances_share_a_type(
   signature: Signature,
   law: Law,

@@ -63,6 +63,8 @@ internal fn discover<S: Subject>(
   claim every law in result.laws { signature.fits(law) }
   claim every law in result.laws { has_enough_successes(law, trials, options.min_successes) }
   claim has_no_instances(result.laws)
+
+  // Only what's well typed is run. `Groups.place` requires the same.
   claim before Trials.judge(_, law) { signature.fits(law) }
   claim before Trials.successes(_, side) {
     any type_name: Text { signature.has_type(side, type_name) }
@@ -71,6 +73,8 @@ internal fn discover<S: Subject>(
   claim result.expressions_tried <= options.budget
   claim if result.ending is :out_of_budget(_) { result.expressions_tried == options.budget }
   claim Groups.place.calls.size == result.expressions_tried
+
+  // It tried everything in the sizes that it says it finished.
   claim groups.catalog.signature == signature
   claim match result.ending {
     :complete => groups.has_finished(options.max_size)
@@ -86,6 +90,7 @@ internal fn discover<S: Subject>(
     has_considered_all_but([]) and has_every_new_law(result.laws)
   }
 
+  // If it does say so, it really found one more.
   claim if result.ending is :too_many_laws(_) {
     last new_law(_, earlier, _, _, _) returned some(_) and earlier == result.laws
   }

@@ -16,6 +16,7 @@ pub type Signature {
   internal readonly variables: List<Variable>,
   internal readonly functions: List<Function>,
 }
+  // So an expression has at most one type.
   claim @variables.all_distinct(variable => variable.name)
   claim @functions.all_distinct(function => function.name)
 

@@ -107,7 +107,7 @@ fn Trials.counterexample(self, law: Law, trial: Int) -> Counterexample<S.Value> 
   claim @shows(law, trial, result)
   claim @reproduces(result)
 
-  values = only(law.variables(), @values[trial])
+  values = values_named(law.variables(), @values[trial])
   left = @outcome(law.left, trial)
   right = @outcome(law.right, trial)
   proof @ignores_other_variables(law.left, values, @values[trial])
@@ -115,7 +115,8 @@ fn Trials.counterexample(self, law: Law, trial: Int) -> Counterexample<S.Value> 
   Counterexample { law, values, left, right }
 }
 
-fn only<Value: Copy + Owned>(names: [Text], values: Map<Text, Value>) -> Map<Text, Value> {
+// Returns just the values that have these names, in the names' order.
+fn values_named<Value: Copy + Owned>(names: [Text], values: Map<Text, Value>) -> Map<Text, Value> {
   claim every name: Text { result.has(name) == names.has(name) }
   claim every name: Text {
     if names.has(name) { identical(result.get(name), values.get(name)) }
