@@ -15,10 +15,12 @@
    it's written.
 3. The same functions and random numbers give me the same laws, in the same order.
 4. Replaying a law passes only if it really holds on the trials. Otherwise I'm shown values that
-   really break it.
+   really break it, one for each of its variables.
 5. My evaluator is only ever given arguments of the types that I described.
-6. The search never tries more expressions than my budget, and I'm told if it stopped short.
+6. The search never tries more expressions than my budget, or returns more laws than `max_laws`, and
+   I'm told if it stopped short.
 7. A law that I keep as text reads back as the same law.
+8. Every law that I'm given fits my signature, so I can replay it.
 
 ## Other rules that a user would notice
 - Laws come in order of their larger side, which is on the left. Within a size, those with more
