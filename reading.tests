@@ -89,4 +89,10 @@ test "nesting is limited" {
   expect problem("(".repeat(100_000)) == "it's nested more than 100 deep"
 }
 
+test "an operator is a level of nesting, even where it needs no parentheses" {
+  // This has 51 levels of parentheses, but would print with 101.
+  nested = "+(".repeat(51) + "x" + " + x, x)".repeat(51)
+  expect problem("{nested} = x") == "it's nested more than 100 deep"
+}
+
 test "no text causes a panic" (text: Text) { _ = problem(text) }
