@@ -95,4 +95,37 @@ test "an operator is a level of nesting, even where it needs no parentheses" {
   expect problem("{nested} = x") == "it's nested more than 100 deep"
 }
 
+// The ways to put one more level around an expression's text.
+table Layer       | before: Str | after: Str {
+  parentheses     | "("         | ")"
+  call            | "-("        | ")"
+  prefix_operator | "+("        | ", x)"
+  left_operand    | ""          | " + x"
+  right_operand   | "x + "      | ""
+}
+
+type Layers = List<Layer> where 1 <= it.size <= 4
+
+test "a text that's accepted prints as one that reads back the same" (
+  layers: Layers,
+  repeats: u8,
+  is_on_left: Bool,
+) {
+  var side = Text("x"), is_infix = false
+  for at in 0..Int(repeats) {
+    layer = layers[at % layers.size]
+    will_be_infix = layer is :left_operand | :right_operand
+    if is_infix and will_be_infix { side = "({side})" }
+    side = "{layer.before}{side}{layer.after}"
+    is_infix = will_be_infix
+  }
+
+  law = parse_law(awkward(), if is_on_left { "{side} = x" } else { "x = {side}" }) catch e {
+    expect repeats >= deepest_nesting and e.problem == "it's nested more than 100 deep"
+    return
+  }
+
+  expect parse_laws(awkward(), "{law}") == [law]
+}
+
 test "no text causes a panic" (text: Text) { _ = problem(text) }
