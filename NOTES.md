@@ -36,4 +36,5 @@
 - A counterexample is the first trial that breaks the law, and isn't shrunk.
 - A name can't be empty, `=` or `#`, begin with a byte order mark, or have a space, a comma or a
   parenthesis.
-- A law's text can be nested at most 100 deep.
+- A law's text can be nested at most 100 deep, whether that's counted in parentheses or in symbols that
+  are inside one another. `replay` takes a deeper law that was built in code, as far as the stack allows.

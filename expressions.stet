@@ -17,6 +17,14 @@ pub fn Expression.symbol_count(self) -> Int {
   }
 }
 
+// Counts the symbols on the longest path from the top.
+internal fn Expression.depth(self) -> Int {
+  :call(_, arguments) = self else return 1
+  var deepest = 0
+  for argument in arguments { deepest = max(deepest, argument.depth()) }
+  1 + deepest
+}
+
 // Returns the names of a law's variables, in the order that a reader meets them.
 pub fn Law.variables(self) -> List<Text> {
   claim every name: Text { result.has(name) == @mentions(name) }

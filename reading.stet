@@ -7,6 +7,8 @@ import ./signatures { Signature, is_name_char }
 // Work on an expression is recursive, so its depth has to be limited to protect the stack.
 internal const deepest_nesting = 100
 
+const too_deep: Text = "it's nested more than {deepest_nesting} deep"
+
 // A law that can't be read, or that doesn't fit the signature.
 pub data LawError { law: Text, problem: Text }
 
@@ -50,10 +52,15 @@ internal fn parse_law(signature: Signature, text: Str) -> Law fails LawError {
     problem = match e {
       scan.ParseError(error) => "{error.message} at column {error.column}"
       Misfit(misfit) => misfit.problem
-      TooDeep(_) => "it's nested more than {deepest_nesting} deep"
+      TooDeep(_) => too_deep
     }
 
     fail LawError { law: text, problem }
+  }
+
+  // A law may print with more levels of parentheses than it was read with, but no more than this.
+  if max(law.left.depth(), law.right.depth()) > deepest_nesting {
+    fail LawError { law: text, problem: too_deep }
   }
 
   check_law(signature, law)

@@ -216,14 +216,7 @@ fn renamed(signature: Signature, law: Law) -> Law {
 fn preference(law: Law) -> (Int, Int, Bool, Int) {
   variables = law.variables()
   from_right = Law { ..law, left: law.right, right: law.left }.variables()
-  (-variables.size, law.right.symbol_count(), variables != from_right, depth(law.left))
-}
-
-fn depth(expression: Expression) -> Int {
-  :call(_, arguments) = expression else return 1
-  var deepest = 0
-  for argument in arguments { deepest = max(deepest, depth(argument)) }
-  1 + deepest
+  (-variables.size, law.right.symbol_count(), variables != from_right, law.left.depth())
 }
 
 // A law says `unless both fail` just if a trial fails, and it then has this many that don't.
