@@ -63,6 +63,16 @@ test "code that always fails doesn't pass" {
   expect complaint.ends_with("the left fails, and the right fails")
 }
 
+test "a law that's only broken by always failing says so" {
+  expect complaints(lab_with_x("/ 0 1", [4, 5]), "x / 0 = 1 / 0 unless both fail") == [
+    "x / 0 = 1 / 0 unless both fail is broken by failing on every trial, as when x = number(4): the left fails, and the right fails",
+  ]
+
+  expect complaints(lab_of("/ 0 1"), "0 / 0 = 1 / 0 unless both fail") == [
+    "0 / 0 = 1 / 0 unless both fail is broken by failing on every trial: the left fails, and the right fails",
+  ]
+}
+
 test "a law that no longer fits the signature is refused" {
   law = lab_of("sort").parse("sort(sort(xs)) = sort(xs)")
   expect lab_of("reverse").replay(law) fails LawError { problem: "`sort` isn't described", .. }
