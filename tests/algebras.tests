@@ -209,6 +209,16 @@ test "a replay against other code passes or shows values that break the law" (ca
   }
 }
 
+test "a counterexample's text blames its values just when they break the law" (case: Case) {
+  (algebra, trials) = case.setting()
+  var rng = random.new(case.seed)
+  changed = random_algebra(sizes_of(case.a, case.b), 0.5, edit rng)
+  found = lab_of(algebra, trials).discover(case.options())
+  for shown in lab_of(changed, trials).replay_all("{found}") {
+    expect "{shown}".contains("on every trial") == agrees(shown.law, changed, shown.values)
+  }
+}
+
 test "replay_all shows just what replay does, whatever is between the laws" (case: Case) {
   (algebra, trials) = case.setting()
   (changed, _) = Case { ..case, seed: case.seed +% 1 }.setting()
