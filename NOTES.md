@@ -15,7 +15,7 @@
    it's written.
 3. The same functions and random numbers give me the same laws, in the same order.
 4. Replaying a law passes only if it really holds on the trials. Otherwise I'm shown values that
-   really break it, one for each of its variables.
+   really break it, one for each of its variables, or I'm told that it failed on every trial.
 5. My evaluator is only ever given arguments of the types that I described.
 6. The search never tries more expressions than my budget, or returns more laws than `max_laws`, and
    I'm told if it stopped short.

@@ -32,13 +32,21 @@ internal type Trials<S: Subject> {
 pub type Verdict<Value> = passed | broken(Counterexample<Value>)
 
 // Values of a law's variables that break it, and what each side gave, which is none if it failed.
+// If both failed and the law allows that, it's broken because they did so on every trial.
 pub data Counterexample<Value> { law: Law, values: Map<Text, Value>, left: Value?, right: Value? }
 
 pub Counterexample<Value: Shown> is Shown {
   fn text(self) -> Text {
     values = @values.map((name, value) => "{name} = {value}").join(", ")
-    place = if @values.is_empty() { "" } else { " when {values}" }
-    "{@law} is broken{place}: the left {described(@left)}, and the right {described(@right)}"
+    is_allowed = @law.may_fail and @left is none and @right is none
+    cause = match (is_allowed, @values.is_empty()) {
+      (false, false) => " when {values}"
+      (false, true) => ""
+      (true, false) => " by failing on every trial, as when {values}"
+      (true, true) => " by failing on every trial"
+    }
+
+    "{@law} is broken{cause}: the left {described(@left)}, and the right {described(@right)}"
   }
 }
 
