@@ -51,3 +51,14 @@ test "groups agree with running every expression on every trial" {
 
   expect groups.catalog.nodes.size == behaviours.size
 }
+
+test "one trial is enough to tell two expressions apart, wherever it comes" {
+  signature = Signature([Type { name: "Int", variables: ["x", "y"] }], [])
+  var values = List.filled(2 * 300, 0)
+  values[each(0, 301, 599)] = 1
+  trials =
+    Trials(signature, Clockwork { buckets: 1 }, _ => values.pop() else panic("too many"), 300)
+  var groups = Groups<Clockwork>.new(signature)
+  for candidate in groups.catalog.candidates(1, 2) { _ = groups.place(trials, candidate, 1) }
+  expect groups.catalog.nodes.size == 2
+}

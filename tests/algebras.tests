@@ -259,6 +259,61 @@ fn every_expression(sort: Str, size: Int) -> List<Expression> {
   all
 }
 
+// Gives each type's first name to the first of its variables that's met, and so on.
+fn in_order(expression: Expression, edit met: List<Text>) -> Expression {
+  match expression {
+    :variable(name) => {
+      _ = met.push_unique(name)
+      names = types.first_where(each => each.variables.has(name))?.variables else panic("no {name}")
+      :variable(names[met.filter(other => names.has(other)).find(name) else panic("it was met")])
+    }
+    :call(name, arguments) => :call(name, arguments.map(argument => in_order(argument, edit met)))
+  }
+}
+
+// A search with no pruning, which runs each expression on every trial. Returns each equation that
+// holds, and how many expressions it tried.
+fn plain_search(algebra: Algebra, trials: [Assignment], options: Options) -> (List<Law>, Int) {
+  needed = min(options.min_successes, trials.size)
+  var firsts = Map<List<Element?>, Expression>(), equations = List<Law>(), tried = 0
+  for size in 1..=options.max_size {
+    for type_name in ["A", "B"] {
+      for expression in every_expression(type_name, size) {
+        if expression is :call(_, parts) and not Set.of(firsts.values()).has_all(Set.of(parts)) {
+          continue
+        }
+
+        tried += 1
+        behaviour = trials.map(values => value_of(expression, algebra, values))
+        if behaviour.count(outcome => outcome is not none) < needed { continue }
+        first = firsts.get_or_insert(behaviour, expression)
+        if first == expression { continue }
+
+        var met = List<Text>()
+        left = in_order(expression, edit met)
+        right = in_order(first, edit met)
+        successes = trials.count(values => value_of(left, algebra, values) is not none)
+        law = Law { type_name, left, right, may_fail: successes < trials.size }
+        if successes >= needed and trials.all(values => agrees(law, algebra, values)) {
+          equations.push(law)
+        }
+      }
+    }
+  }
+
+  (equations, tried)
+}
+
+test "with no pruning effort, a plain search finds the same laws and their instances" (case: Case) {
+  (algebra, trials) = case.setting()
+  options = Options { ..case.options(), budget: 100_000, pruning_effort: 0 }
+  found = lab_of(algebra, trials).discover(options)
+  (equations, tried) = plain_search(algebra, trials, options)
+  expect found.expressions_tried == tried
+  for law in found.laws { expect equations.has(law) }
+  for equation in equations { expect found.laws.any(law => is_special_case(equation, law)) }
+}
+
 // This is what makes the laws worth keeping, and it would fail if pruning dropped too much.
 test "the laws catch every change that an unpruned equation would" {
   set_time_limit(120s)
