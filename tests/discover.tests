@@ -38,6 +38,22 @@ test "with no pruning effort, only instances are left out" {
   expect "{found}" == "x + y = y + x\nx + 0 = x\n0 + x = x"
 }
 
+test "a little effort goes far, since pruning knows which smaller expressions are the same" {
+  found = lab_of("0 +").discover(Options { pruning_effort: 2 })
+  expect "{found}" == "x + y = y + x\nx + 0 = x\n(x + y) + z = x + (y + z)"
+}
+
+test "laws that may fail are used in pruning too" {
+  // Without them, `first(xs ++ (xs ++ xs)) = first(xs) unless both fail` would be here too.
+  expect laws_of("++ first", 6) == [
+    "first(xs ++ xs) = first(xs) unless both fail",
+    "(xs ++ ys) ++ zs = xs ++ (ys ++ zs)",
+    "first(xs ++ (xs ++ ys)) = first(xs ++ ys) unless both fail",
+    "first(xs ++ (ys ++ xs)) = first(xs ++ ys) unless both fail",
+    "first(xs ++ (ys ++ ys)) = first(xs ++ ys) unless both fail",
+  ]
+}
+
 test "laws can relate several types" {
   expect laws_of(":: first", 5) == ["first(x :: xs) = x"]
   expect laws_of("sort length", 4) == ["sort(sort(xs)) = sort(xs)", "length(sort(xs)) = length(xs)"]
