@@ -85,6 +85,9 @@ internal fn discover<S: Subject>(
   claim result.laws.size <= options.max_laws
   claim if result.ending is :too_many_laws(_) { result.laws.size == options.max_laws }
 
+  // Each proposal is judged by the caller's own options.
+  claim before new_law(_, _, _, _, given) { given == options }
+
   // Unless it says that there are too many laws, it looked at every proposal and left none out.
   claim if result.ending is not :too_many_laws(_) {
     has_considered_all_but([]) and has_every_new_law(result.laws)
@@ -173,6 +176,13 @@ fn new_law<S: Subject>(
 ) -> Law? {
   claim if result is some(law) { has_enough_successes(law, trials, options.min_successes) }
 
+  // A proposal that has the evidence is only left out if pruning says so.
+  claim if is_supported(proposal, trials, options.min_successes) and result is none {
+    is_instance(law: proposal) returned true or Rules.imply(law: proposal) returned true
+  }
+
+  claim if result is some(law) { law.left == proposal.left and law.right == proposal.right }
+
   if laws.any(earlier => is_instance(proposal, earlier)) { return none }
   if rules.imply(proposal, options.pruning_effort) { return none }
   confirmed(proposal, trials, min(options.min_successes, trials.values.size))
@@ -227,6 +237,13 @@ spec fn has_enough_successes<S: Subject>(law: Law, trials: Trials<S>, min_succes
   } else {
     successes == trials.values.size
   }
+}
+
+// The sides agree on every trial, and succeed on them all or on at least this many.
+spec fn is_supported<S: Subject>(proposal: Law, trials: Trials<S>, min_successes: Int) -> Bool {
+  successes = trials.success_count(proposal.left)
+  trials.holds(Law { ..proposal, may_fail: true })
+    and (successes == trials.values.size or successes >= min_successes)
 }
 
 // No law is an earlier one with expressions put in place of its variables.
