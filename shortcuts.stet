@@ -1,8 +1,9 @@
 // A quick first try at deriving a law, which settles most of them.
 //
-// By the time a size is searched, the laws account for every equality between smaller expressions.
-// So it's often enough to rewrite only the top of an expression, and look up what its new arguments
-// are the same as. Each step then takes the same time, however large the expression is.
+// By the time a size is searched, the laws account for every equality between smaller expressions,
+// apart from those that turned out to be chance. So it's often enough to rewrite only the top of an
+// expression, and look up what its new arguments are the same as. Each step then takes the same
+// time, however large the expression is.
 
 import ./enumeration { Catalog, Id, Node }
 import ./expressions { Expression }

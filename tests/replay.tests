@@ -63,6 +63,12 @@ test "code that always fails doesn't pass" {
   expect complaint.ends_with("the left fails, and the right fails")
 }
 
+test "one success is enough for a law that may fail" {
+  var xs = List.filled(20, 0)
+  xs[each(0, 19)] = 4
+  expect complaints(lab_with_x("/ 1", xs), "x / x = (x / 1) / x unless both fail") == []
+}
+
 test "a law that's only broken by always failing says so" {
   expect complaints(lab_with_x("/ 0 1", [4, 5]), "x / 0 = 1 / 0 unless both fail") == [
     "x / 0 = 1 / 0 unless both fail is broken by failing on every trial, as when x = number(4): the left fails, and the right fails",
