@@ -1,41 +1,49 @@
 # Notes
 
 ## Open questions about the spec
-- **Is "a comparison" a test for sameness, or an order?** It's taken as a test for sameness, since
-  drawings, sets and floats within a tolerance have no natural order.
-- **What does the budget count?** It's taken as the number of expressions that are tried. That's the
-  thing that grows exponentially, and unlike time it gives the same laws on every run. Pruning slows
-  down as laws pile up, so there's a second limit, `max_laws`, which is reported in the same way.
-- **Do two failures count as the same?** Only in a law that says `unless both fail`, so that code which
-  begins to fail breaks the laws that never saw a failure.
-- **How often must such a law succeed in a replay?** Once is taken as enough, though a search asks for
-  `min_successes`. Asking the same of a replay would catch code that now fails on nearly everything,
-  but could also break a true law on another seed.
-- **Should a replay show the values that made the changed code panic?** It doesn't: the panic ends the
-  replay, or the search. Catching it would take the `tasks` port, and the package uses no ports.
-- **May pruning lose what a law says about failures?** It's taken that it may, so it reasons as if
-  nothing failed. The kept laws can then miss a change in when the code fails. A `pruning_effort` of 0
-  misses fewer, and gives several times as many laws.
-- **Should a law also be tried with its variables swapped for others?** It's only tried as it's written.
-  So `x == y = false` can be returned by a run in which `x == z` was sometimes true. Trying every naming
-  would weed out more coincidences, and slow each law's check and replay.
+- **When do two laws have "the same equation"?** It's taken to be when their sides are the same, either
+  way round, once the variables are renamed. Equations that only other laws make the same, such as
+  `cap(a, b) = a` and `cap(b, a) = a`, are left to pruning.
+- **With a pruning effort of 0, must laws that apply an earlier one inside a larger expression be
+  given?** It's taken that they may be, and most aren't. As with no condition, only the first of the
+  expressions that behave alike is built on.
 
 ## Rules that must always hold
 1. Every law that I'm given passes every trial of the run that found it.
 2. No law is just an earlier one with expressions put in place of its variables, whichever way round
-   it's written.
+   it's written. If the earlier one has a condition, that means that the same replacement gives this
+   one's condition too.
 3. The same functions and random numbers give me the same laws, in the same order.
 4. Replaying a law passes only if it really holds on the trials. Otherwise I'm shown values that
-   really break it, one for each of its variables, or I'm told that it failed on every trial.
-5. My evaluator is only ever given arguments of the types that I described.
+   really break it, one for each of its variables, or I'm told that it failed on every trial, or that
+   no trial met its condition.
+5. My evaluator and my conditions are only ever given arguments of the types that I described.
 6. The search never tries more expressions than my budget, or returns more laws than `max_laws`, and
    I'm told if it stopped short.
 7. A law that I keep as text reads back as the same law.
 8. Every law that I'm given fits my signature, so I can replay it.
+9. A law with a condition never passes for want of evidence. It passes only if some trial meets the
+   condition, and the law holds on every trial that does.
 
 ## Other rules that a user would notice
-- Laws come in order of their larger side, which is on the left. Within a size, those with more
-  variables come first.
+- Laws come in order of their larger side, which is on the left. Within a size, those with a condition
+  come last, and otherwise those with more variables come first.
+- In a search that completes, the laws with no condition are the same, in the same order, as if no
+  conditions were described.
+- A law is only found with a condition that it needs, that's met on `min_successes` trials, and whose
+  variables are all in its sides. So with no more trials than that, none is.
+- An equation isn't given under two conditions if one is met on all the trials that the other is. The
+  wider one stays. Of two that are met on the same trials, the shorter stays, or else the one that
+  was described first.
+- Unless the pruning effort is 0, no law with a condition merely applies an earlier law inside a larger
+  expression.
+- A replay runs neither side of a law on a trial that doesn't meet its condition.
+- The comparison is a test for sameness, and not an order.
+- One success is enough for a replay of a law that says `unless both fail`, and one trial that meets
+  a law's condition is enough too, though a search asks for `min_successes`.
+- Pruning reasons as if nothing failed, so the kept laws can miss a change in when the code fails.
+- A law is only tried as it's written, and not with its variables swapped for others. So
+  `x == y = false` can be returned by a run in which `x == z` was sometimes true.
 - A law uses each type's variables in the order that they were described.
 - A search that's cut short has the same laws, in the sizes that it finished, as one that isn't.
 - A law that's derived from earlier ones is left out, even if it's the more familiar form. Pruning may
@@ -48,7 +56,8 @@
   If there are fewer trials than `min_successes`, it has to succeed on them all.
 - A counterexample is the first trial that breaks the law, and isn't shrunk.
 - A name can't be empty, `=` or `#`, begin with a byte order mark, or have a space, a comma or a
-  parenthesis.
+  parenthesis. Any other is allowed, even `if`. A condition can't share a name with a function or a
+  variable.
 - A line of kept text ends with LF or CR LF, so a comment runs on past a lone CR.
 - A law's text can be nested at most 100 deep, whether that's counted in parentheses or in symbols that
   are inside one another. `replay` takes a deeper law that was built in code, as far as the stack allows.
