@@ -12,6 +12,7 @@ import ./trials
 
 pub type Type = signatures.Type
 pub type Function = signatures.Function
+pub type Condition = signatures.Condition
 pub type Signature = signatures.Signature
 pub type SignatureError = signatures.SignatureError
 pub type Expression = expressions.Expression

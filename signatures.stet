@@ -1,4 +1,4 @@
-// The user's description of their types and functions.
+// The user's description of their types, functions and conditions.
 
 import ./expressions { Expression, Law }
 
@@ -9,17 +9,23 @@ pub data Type { name: Text, variables: List<Text> = [] }
 // A function's name and types. One that takes nothing is a constant.
 pub data Function { name: Text, takes: List<Text> = [], returns: Text }
 
+// A question about values, which a law may depend on, and the types that it takes.
+pub data Condition { name: Text, takes: List<Text> } where takes.size >= 1
+
 internal data Variable { name: Text, type_name: Text }
 
-// A description that has been checked. Variables and functions keep the order they were given in.
+// A description that has been checked. Everything keeps the order that it was given in.
 pub type Signature {
   internal readonly variables: List<Variable>,
   internal readonly functions: List<Function>,
+  internal readonly conditions: List<Condition>,
 }
   // So an expression has at most one type.
   claim @variables.all_distinct(variable => variable.name)
   claim @functions.all_distinct(function => function.name)
+  claim @conditions.all_distinct(condition => condition.name)
 
+// A condition counts as a function here.
 pub type SignatureError =
   | duplicate_type(Text)
   | duplicate_name(Text)
@@ -39,9 +45,16 @@ SignatureError is Shown {
   }
 }
 
-pub fn Signature.new(types: [Type], functions: [Function]) -> Signature fails SignatureError {
+pub fn Signature.new(
+  types: [Type],
+  functions: [Function],
+  conditions: [Condition] = [],
+) -> Signature fails SignatureError {
   // It holds just what was described.
-  claim if succeeds { result.functions == functions }
+  claim if succeeds {
+    result.functions == functions and result.conditions == conditions
+  }
+
   claim if succeeds { result.variables == types.flat_map(variables_of) }
 
   var type_names = Set<Text>(), names = Set<Text>(), variables = List<Variable>()
@@ -69,7 +82,16 @@ pub fn Signature.new(types: [Type], functions: [Function]) -> Signature fails Si
     }
   }
 
-  Signature { variables, functions: copy functions }
+  for at, condition in conditions {
+    invariant every earlier in conditions[..at] { names.has(earlier.name) }
+
+    reserve_name(edit names, condition.name)
+    for type_name in condition.takes {
+      if not type_names.has(type_name) { fail :unknown_type(type_name) }
+    }
+  }
+
+  Signature { variables, functions: copy functions, conditions: copy conditions }
 }
 
 // Refuses a name that would make a law's text ambiguous, since it couldn't be read back.

@@ -35,3 +35,27 @@ test "any other name is allowed" {
   name = each("==", "[]", "-1", "Shape.area", "größe", "∪", "Int", "x\u{feff}")
   expect Signature([number], [constant(name)]).functions == [constant(name)]
 }
+
+fn question(name: Str, type_name: Str = "Int") -> Condition {
+  Condition { name, takes: [type_name] }
+}
+
+test "conditions keep their order, and may have any name that a function may" {
+  conditions = [question("if"), question("<="), question("is_even")]
+  expect Signature([number], [], conditions).conditions == conditions
+  expect Signature(
+    [number],
+    [],
+    [question(each("", "=", "#", "a b", "f("))],
+  ) fails :unwritable_name(_)
+}
+
+test "a condition can't share a name, or take a type that isn't described" {
+  name = each("x", "0", "odd")
+  expect Signature(
+    [number],
+    [constant("0")],
+    [question("odd"), question(name)],
+  ) fails :duplicate_name(_)
+  expect Signature([number], [], [question("is_empty", "List")]) fails :unknown_type("List")
+}
