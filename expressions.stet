@@ -6,8 +6,15 @@ import unicode
 pub type Expression = variable(Text) | call(Text, List<Expression>)
 
 // Says that two expressions of one type are the same for all values of their variables. If
-// `may_fail` is set, they may instead both fail.
-pub data Law { type_name: Text, left: Expression, right: Expression, may_fail: Bool = false }
+// `may_fail` is set, they may instead both fail. If there's a `condition`, which is a call of one,
+// it only speaks of the values that meet it. A law can't have both.
+pub data Law {
+  type_name: Text,
+  left: Expression,
+  right: Expression,
+  may_fail: Bool = false,
+  condition: Expression? = none,
+}
 
 // Counts each use of a variable or a function.
 pub fn Expression.symbol_count(self) -> Int {
@@ -32,6 +39,7 @@ pub fn Law.variables(self) -> List<Text> {
   var names = List<Text>()
   @left.collect_variables(edit names)
   @right.collect_variables(edit names)
+  if @condition is some(condition) { condition.collect_variables(edit names) }
   names
 }
 
@@ -46,9 +54,11 @@ fn Expression.collect_variables(self, edit names: List<Text>) {
   }
 }
 
-// Whether a variable of this name is on either side.
+// Whether a variable of this name is on either side, or in the condition.
 internal spec fn Law.mentions(self, name: Str) -> Bool {
-  @left.mentions(name) or @right.mentions(name)
+  @left.mentions(name)
+    or @right.mentions(name)
+    or (@condition is some(call) and call.mentions(name))
 }
 
 internal spec fn Expression.mentions(self, name: Str) -> Bool {
@@ -84,6 +94,7 @@ fn operand(expression: Expression) -> Text {
 
 pub Law is Shown {
   fn text(self) -> Text {
-    "{@left} = {@right}{if @may_fail { " unless both fail" } else { "" }}"
+    proviso = if @condition is some(condition) { " if {condition}" } else { "" }
+    "{@left} = {@right}{proviso}{if @may_fail { " unless both fail" } else { "" }}"
   }
 }

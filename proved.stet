@@ -9,6 +9,7 @@ import ./laws {
 // that aren't symmetric or transitive.
 pub data Tabulated {
   results: Map<Text, Map<List<Int>, Int>>,
+  answers: Map<Text, Map<List<Int>, Bool>>,
   same: Set<(Int, Int)>,
   fingerprints: Map<Int, u64>,
 }
@@ -16,6 +17,10 @@ pub data Tabulated {
 pub Tabulated is Subject {
   fn evaluate(self, name: Str, arguments: [Int]) -> Int? {
     try (try @results.get(name)).get(arguments)
+  }
+
+  fn evaluate_condition(self, name: Str, arguments: [Int]) -> Bool? {
+    try (try @answers.get(name)).get(arguments)
   }
 
   fn is_same(self, a: Int, b: Int) -> Bool { @same.has((a, b)) }

@@ -67,16 +67,43 @@ internal fn parse_law(signature: Signature, text: Str) -> Law fails LawError {
   law
 }
 
-// Fails unless both sides are well typed, and have the law's type.
+// Fails unless both sides are well typed, and have the law's type, and any condition is well typed.
 internal fn check_law(signature: Signature, law: Law) fails LawError {
   claim succeeds == signature.fits(law)
 
   {
     expect_type(signature, law.left, law.type_name)
     expect_type(signature, law.right, law.type_name)
+    if law.condition is some(condition) {
+      expect_condition(signature, condition)
+      if law.may_fail {
+        fail Misfit { problem: "a law with a condition can't say `unless both fail`" }
+      }
+    }
   } catch misfit {
     fail LawError { law: "{law}", problem: misfit.problem }
   }
+}
+
+fn expect_condition(signature: Signature, call: Expression) fails Misfit {
+  claim succeeds == signature.is_condition(call)
+
+  :call(name, arguments) = call else fail Misfit { problem: "`{call}` isn't a condition" }
+  condition = signature.condition(name) else fail Misfit { problem: "`{name}` isn't a condition" }
+  expect_arguments(signature, name, arguments, condition.takes)
+}
+
+fn expect_arguments(signature: Signature, name: Str, arguments: [Expression], types: [Text])
+    fails Misfit {
+  claim succeeds
+    == (arguments.size == types.size
+      and every at in 0..arguments.size { signature.has_type(arguments[at], types[at]) })
+
+  if arguments.size != types.size {
+    fail Misfit { problem: "`{name}` takes {types.size.with_noun("argument", "arguments")}" }
+  }
+
+  for at, argument in arguments { expect_type(signature, argument, types[at]) }
 }
 
 fn expect_type(signature: Signature, expression: Expression, expected: Str) fails Misfit {
@@ -100,13 +127,13 @@ fn type_of(signature: Signature, expression: Expression) -> Text fails Misfit {
       variable.type_name
     }
     :call(name, arguments) => {
-      function = signature.function(name) else fail Misfit { problem: "`{name}` isn't described" }
-      if arguments.size != function.takes.size {
-        count = function.takes.size.with_noun("argument", "arguments")
-        fail Misfit { problem: "`{name}` takes {count}" }
+      function = signature.function(name) else {
+        is_misplaced = signature.condition(name) is not none
+        fault = if is_misplaced { "is a condition, and has no value" } else { "isn't described" }
+        fail Misfit { problem: "`{name}` {fault}" }
       }
 
-      for at, argument in arguments { expect_type(signature, argument, function.takes[at]) }
+      expect_arguments(signature, name, arguments, function.takes)
       function.returns
     }
   }

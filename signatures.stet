@@ -120,9 +120,25 @@ internal fn Signature.function(self, name: Str) -> read Function? {
   @functions.first_where(function => function.name == name)
 }
 
-// Both sides of the law are well typed, and have the type that it names.
+internal fn Signature.condition(self, name: Str) -> read Condition? {
+  @conditions.first_where(condition => condition.name == name)
+}
+
+// Both sides of the law are well typed, and have the type that it names. If it has a condition,
+// that's well typed too, and the sides may not fail.
 internal spec fn Signature.fits(self, law: Law) -> Bool {
-  @has_type(law.left, law.type_name) and @has_type(law.right, law.type_name)
+  @has_type(law.left, law.type_name)
+    and @has_type(law.right, law.type_name)
+    and if law.condition is some(call) { @is_condition(call) and not law.may_fail } else { true }
+}
+
+// The expression calls a condition, with arguments of the types that it takes.
+internal spec fn Signature.is_condition(self, call: Expression) -> Bool {
+  call is :call(name, arguments) and any condition in @conditions {
+    condition.name == name
+      and condition.takes.size == arguments.size
+      and every at in 0..arguments.size { @has_type(arguments[at], condition.takes[at]) }
+  }
 }
 
 internal spec fn Signature.has_type(self, expression: Expression, type_name: Str) -> Bool {

@@ -12,6 +12,12 @@ pub trait Subject: Owned {
   // none if the function fails, or isn't defined for them.
   evaluate(self, name: Str, arguments: [Self.Value]) -> Self.Value? uses nothing
 
+  // Answers the signature's condition of this name, for arguments of the types that it takes.
+  // Returns none if it fails. Only a subject whose signature has conditions needs this.
+  evaluate_condition(self, name: Str, _arguments: [Self.Value]) -> Bool? uses nothing {
+    panic("`{name}` is described as a condition, but the subject has no `evaluate_condition`")
+  }
+
   // Says whether two values of one type count as the same.
   is_same(self, a: Self.Value, b: Self.Value) -> Bool uses nothing
 
@@ -33,10 +39,18 @@ pub type Verdict<Value> = passed | broken(Counterexample<Value>)
 
 // Values of a law's variables that break it, and what each side gave, which is none if it failed.
 // If both failed and the law allows that, it's broken because they did so on every trial.
-pub data Counterexample<Value> { law: Law, values: Map<Text, Value>, left: Value?, right: Value? }
+pub data Counterexample<Value> {
+  law: Law,
+  values: Map<Text, Value>,
+  left: Value?,
+  right: Value?,
+  // No trial met the law's condition. So there are no values, and neither side was run.
+  is_condition_unmet: Bool = false,
+}
 
 pub Counterexample<Value: Shown> is Shown {
   fn text(self) -> Text {
+    if @is_condition_unmet { return "{@law} is broken, since no trial met its condition" }
     values = @values.map((name, value) => "{name} = {value}").join(", ")
     is_allowed = @law.may_fail and @left is none and @right is none
     cause = match (is_allowed, @values.is_empty()) {
@@ -83,6 +97,16 @@ internal fn Trials.outcome(self, expression: Expression, trial: Int) -> S.Value?
   }
 }
 
+// A condition isn't met if it fails, or one of its arguments does.
+internal fn Trials.meets(self, condition: Expression, trial: Int) -> Bool {
+  claim result == @is_met_on(condition, trial)
+
+  :call(name, arguments) = condition else panic("a condition is a call")
+  var values = List<S.Value>()
+  for argument in arguments { values.push(@outcome(argument, trial) else return false) }
+  @subject.evaluate_condition(name, values) == true
+}
+
 internal fn Trials.successes(self, expression: Expression) -> Int {
   claim result == @success_count(expression)
 
@@ -100,6 +124,7 @@ internal fn Trials.judge(self, law: Law) -> Verdict<S.Value> {
 
   var has_succeeded = false
   for trial in 0..@values.size {
+    if law.condition is some(condition) and not @meets(condition, trial) { continue }
     match (@outcome(law.left, trial), @outcome(law.right, trial)) {
       (some(left), some(right)) if @subject.is_same(left, right) => has_succeeded = true
       (none, none) if law.may_fail => {}
@@ -107,13 +132,16 @@ internal fn Trials.judge(self, law: Law) -> Verdict<S.Value> {
     }
   }
 
-  // Code that has begun to fail on everything mustn't pass.
-  if has_succeeded { :passed } else { :broken(@counterexample(law, 0)) }
+  // Code that has begun to fail on everything mustn't pass, and nor must a law that was never
+  // tried.
+  if has_succeeded { return :passed }
+  if law.condition is none { return :broken(@counterexample(law, 0)) }
+  :broken(Counterexample { law, values: Map(), left: none, right: none, is_condition_unmet: true })
 }
 
 fn Trials.counterexample(self, law: Law, trial: Int) -> Counterexample<S.Value> {
   claim @shows(law, trial, result)
-  claim @reproduces(result)
+  claim if @applies(law, trial) { @reproduces(result) }
 
   values = values_named(law.variables(), @values[trial])
   left = @outcome(law.left, trial)
@@ -153,6 +181,22 @@ spec fn Trials.value_of(self, expression: Expression, values: Map<Text, S.Value>
   }
 }
 
+spec fn Trials.is_met_by(self, condition: Expression, values: Map<Text, S.Value>) -> Bool {
+  :call(name, arguments) = condition else return false
+  outcomes = arguments.map(argument => @value_of(argument, values))
+  if outcomes.any(outcome => outcome is none) { return false }
+  @subject.evaluate_condition(name, outcomes.filter_map(outcome => outcome)) == true
+}
+
+internal spec fn Trials.is_met_on(self, condition: Expression, trial: Int) -> Bool {
+  @is_met_by(condition, @values.get(trial) else Map())
+}
+
+// The law has no condition, or the trial meets it.
+spec fn Trials.applies(self, law: Law, trial: Int) -> Bool {
+  if law.condition is some(condition) { @is_met_on(condition, trial) } else { true }
+}
+
 spec fn Trials.agrees(self, law: Law, trial: Int) -> Bool {
   match (@meaning(law.left, trial), @meaning(law.right, trial)) {
     (some(left), some(right)) => @subject.is_same(left, right)
@@ -166,22 +210,37 @@ internal spec fn Trials.success_count(self, expression: Expression) -> Int {
 }
 
 spec fn Trials.ever_succeeds(self, law: Law) -> Bool {
-  any trial in 0..@values.size { @meaning(law.left, trial) is not none }
+  any trial in 0..@values.size {
+    @applies(law, trial) and @meaning(law.left, trial) is not none
+  }
 }
 
 internal spec fn Trials.holds(self, law: Law) -> Bool {
-  @ever_succeeds(law) and every trial in 0..@values.size { @agrees(law, trial) }
+  @ever_succeeds(law)
+    and every trial in 0..@values.size { not @applies(law, trial) or @agrees(law, trial) }
 }
 
-// The counterexample comes from a trial that breaks the law.
+// The counterexample comes from a trial that breaks the law, or rightly says that none met its
+// condition, and then blames no values.
 internal spec fn Trials.is_broken_by(self, law: Law, shown: Counterexample<S.Value>) -> Bool {
+  if shown.is_condition_unmet {
+    return shown.law == law
+      and shown.values.is_empty()
+      and shown.left is none
+      and shown.right is none
+      and every trial in 0..@values.size { not @applies(law, trial) }
+  }
+
   any trial in 0..@values.size {
-    @shows(law, trial, shown) and (not @agrees(law, trial) or not @ever_succeeds(law))
+    @applies(law, trial)
+      and @shows(law, trial, shown)
+      and (not @agrees(law, trial) or not @ever_succeeds(law))
   }
 }
 
 spec fn Trials.shows(self, law: Law, trial: Int, shown: Counterexample<S.Value>) -> Bool {
   shown.law == law
+    and not shown.is_condition_unmet
     and identical(shown.left, @meaning(law.left, trial))
     and identical(shown.right, @meaning(law.right, trial))
     and every name: Text { shown.values.has(name) == law.mentions(name) }
@@ -189,8 +248,10 @@ spec fn Trials.shows(self, law: Law, trial: Int, shown: Counterexample<S.Value>)
 }
 
 // Someone who works both sides out from just the values that are shown gets the results that are
-// shown.
+// shown, and finds that the values meet the law's condition.
 internal spec fn Trials.reproduces(self, shown: Counterexample<S.Value>) -> Bool {
+  if shown.is_condition_unmet { return true }
+  if shown.law.condition is some(call) and not @is_met_by(call, shown.values) { return false }
   identical(shown.left, @value_of(shown.law.left, shown.values))
     and identical(shown.right, @value_of(shown.law.right, shown.values))
 }
