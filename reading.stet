@@ -59,7 +59,8 @@ internal fn parse_law(signature: Signature, text: Str) -> Law fails LawError {
   }
 
   // A law may print with more levels of parentheses than it was read with, but no more than this.
-  if max(law.left.depth(), law.right.depth()) > deepest_nesting {
+  condition_depth = law.condition?.depth() else 0
+  if max(max(law.left.depth(), law.right.depth()), condition_depth) > deepest_nesting {
     fail LawError { law: text, problem: too_deep }
   }
 
@@ -139,14 +140,22 @@ fn type_of(signature: Signature, expression: Expression) -> Text fails Misfit {
   }
 }
 
-// law = expression "=" expression ["unless both fail"]
+// law = expression "=" expression ["if" expression] ["unless both fail"]
+//
+// An expression can only be continued by an operator, so `if` is still free to be a name.
 fn read_law(signature: Signature, edit input: scan.Scanner) -> Law {
   left = read_expression(signature, edit input)
   if not eat_name(edit input, "=") { fail input.error("expected `=`") }
   right = read_expression(signature, edit input)
+  condition = if eat_name(edit input, "if") {
+    some(read_expression(signature, edit input))
+  } else {
+    none
+  }
+
   may_fail = input.eat_token("unless both fail")
   if input.skip_to_token() is not none { fail input.error("expected the law to end") }
-  Law { type_name: type_of(signature, left), left, right, may_fail }
+  Law { type_name: type_of(signature, left), left, right, may_fail, condition }
 }
 
 // expression = operand [operator operand]

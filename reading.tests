@@ -1,4 +1,4 @@
-import ./signatures { Function, Type }
+import ./signatures { Condition, Function, Type }
 
 // Its names are chosen to be easy to misread.
 fn awkward() -> Signature {
@@ -15,6 +15,7 @@ fn awkward() -> Signature {
       Function { name: "größer", takes: ["Int", "Int"], returns: "Int" },
       Function { name: "?:", takes: ["Int", "Int", "Int"], returns: "Int" },
     ],
+    [Condition { name: "if", takes: ["Int"] }, Condition { name: "<", takes: ["Int", "Int"] }],
   ) catch e {
     panic("{e}")
   }
@@ -87,6 +88,18 @@ test "nesting is limited" {
   expect problem("{nested} = x") == "none"
   expect problem("-({nested}) = x") == "it's nested more than 100 deep"
   expect problem("(".repeat(100_000)) == "it's nested more than 100 deep"
+}
+
+test "a condition's arguments have to be well typed" {
+  expect problem("x = x if if(even(x))") == "`even(x)` has the type Bool, and not Int"
+}
+
+test "a condition's nesting is limited too" {
+  nested = "-(".repeat(deepest_nesting - 2) + "x" + ")".repeat(deepest_nesting - 2)
+  law = parse_law(awkward(), "x = x if <({nested}, x)")
+  expect parse_law(awkward(), "{law}") == law
+  expect problem("x = x if -({nested}) < x") == "it's nested more than 100 deep"
+  expect problem("x = x if " + "(".repeat(100_000)) == "it's nested more than 100 deep"
 }
 
 test "an operator is a level of nesting, even where it needs no parentheses" {

@@ -1,35 +1,28 @@
-import laws { Expression, Lab, Law, LawError }
+import laws { Lab, Law, LawError }
 import ./billing { Billing, billing_lab }
 
-// Puts a condition, which compares the sides of `compared`, on an equation.
-fn provided(equation: Str, name: Str, compared: Str) -> Law {
-  sides = billing_lab().parse(compared)
-  Law {
-    ..billing_lab().parse(equation),
-    condition: Expression.call(name, [sides.left, sides.right]),
-  }
-}
+fn parsed(text: Str) -> Law { billing_lab().parse(text) }
 
 fn complaint(lab: Lab<Billing>, law: Law) -> Text {
   if lab.replay(law) is :broken(shown) { "{shown}" } else { "none" }
 }
 
 test "neither side is run on a trial that doesn't meet the condition" {
-  law = provided(each("refund(a, b) + b = a", "a = refund(a, b) + b"), "<=", "b = a")
+  law = parsed(each("refund(a, b) + b = a if b <= a", "a = refund(a, b) + b if b <= a"))
   expect billing_lab(change: :overdraft_panics).replay(law) == :passed
 }
 
 test "a side that fails where the condition is met breaks the law" {
   lab = billing_lab(change: :full_refund_fails)
-  expect complaint(lab, provided("refund(a, b) + b = a", "<=", "b = a"))
+  expect complaint(lab, parsed("refund(a, b) + b = a if b <= a"))
     == "refund(a, b) + b = a if b <= a is broken when a = 0, b = 0: the left fails, and the right gives 0"
 
-  expect complaint(lab, provided("refund(a, b) = refund(a, b)", "<=", "b = a"))
+  expect complaint(lab, parsed("refund(a, b) = refund(a, b) if b <= a"))
     .ends_with("is broken when a = 0, b = 0: the left fails, and the right fails")
 }
 
 test "a counterexample has values for the condition's variables too" {
-  law = provided("cap(a, b) = a", "<=", "a = c")
+  law = parsed("cap(a, b) = a if a <= c")
   expect complaint(billing_lab(), law)
     == "cap(a, b) = a if a <= c is broken when a = 1, b = 0, c = 1: the left gives 0, and the right gives 1"
 
@@ -37,7 +30,7 @@ test "a counterexample has values for the condition's variables too" {
 }
 
 test "a law is broken if no trial meets its condition" {
-  law = provided("cap(a, b) = b", "<", "a = a")
+  law = parsed("cap(a, b) = b if a < a")
   expect complaint(billing_lab(), law)
     == "cap(a, b) = b if a < a is broken, since no trial met its condition"
   :broken(shown) = billing_lab().replay(law) else panic("it passed")
@@ -45,18 +38,18 @@ test "a law is broken if no trial meets its condition" {
 }
 
 test "a condition that fails isn't met" {
-  law = provided("cap(a, b) = a", "<=", "a = b")
+  law = parsed("cap(a, b) = a if a <= b")
   expect billing_lab().replay(law) == :passed
   expect complaint(billing_lab(change: :at_most_always_fails), law)
     == "cap(a, b) = a if a <= b is broken, since no trial met its condition"
 }
 
 test "a condition isn't met if its argument fails" {
-  expect billing_lab().replay(provided("cap(a, b) = b", "<=", "refund(a, b) = a")) == :passed
+  expect billing_lab().replay(parsed("cap(a, b) = b if refund(a, b) <= a")) == :passed
 }
 
 test "a law whose condition doesn't fit is refused" {
-  law = provided("cap(a, b) = a", "<=", "a = b")
+  law = parsed("cap(a, b) = a if a <= b")
   expect billing_lab(conditions: "<").replay(law) fails LawError {
     problem: "`<=` isn't a condition",
     ..,
@@ -66,4 +59,28 @@ test "a law whose condition doesn't fit is refused" {
   expect billing_lab().replay(Law { ..law, condition: each(law.left, law.right) }) fails LawError {
     ..,
   }
+}
+
+test "replay_all shows both kinds of broken law" {
+  kept = "cap(a, b) = a if a <= b\ncap(a, b) = b if a < a\ncap(a, b) = a if a <= c"
+  expect billing_lab().replay_all(kept).map(shown => shown.is_condition_unmet) == [true, false]
+}
+
+fn problem(text: Str) -> Text {
+  _ = parsed(text) catch e { return e.problem }
+  "none"
+}
+
+test "a condition comes once, after `if`, and nowhere else" {
+  expect problem("a = a if") == "expected an expression at column 9"
+  expect problem("a = a if a + b") == "`+` isn't a condition"
+  expect problem("a = a if a") == "`a` isn't a condition"
+  expect problem("(a <= b) = (a <= b)") == "`<=` is a condition, and has no value"
+  expect problem("a = a if (a <= b) <= c") == "`<=` is a condition, and has no value"
+  expect problem("a = a if a <= b if b <= a") == "expected the law to end at column 17"
+  expect problem("a = a if a <= b unless both fail")
+    == "a law with a condition can't say `unless both fail`"
+  expect problem("a = a unless both fail if a <= b") == "expected the law to end at column 24"
+  expect problem("a = a ifa <= b") == "expected the law to end at column 7"
+  expect problem("a = a if <=(a)") == "`<=` takes 2 arguments"
 }

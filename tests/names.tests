@@ -1,12 +1,13 @@
 // Checks that a law's text reads back, whatever names a Signature has accepted.
 
-import laws { Expression, Function, Lab, Law, Signature, SignatureError, Subject, Type }
+import laws { Condition, Expression, Function, Lab, Law, Signature, SignatureError, Subject, Type }
 
 // Every call fails, so `replay_all` returns each law that it has read.
 data Failing {}
 
 Failing is Subject {
   fn evaluate(self, _name: Str, _arguments: [Int]) -> Int? { none }
+  fn evaluate_condition(self, _name: Str, _arguments: [Int]) -> Bool? { none }
   fn is_same(self, _a: Int, _b: Int) -> Bool { false }
 }
 
@@ -14,13 +15,13 @@ Failing is Subject {
 type Arity = Int where 0 <= it <= 3
 data Symbol { name: Text, arity: Arity? }
 
-fn lab_of(symbols: [Symbol]) -> Lab<Failing> fails SignatureError {
+fn lab_of(symbols: [Symbol], conditions: [Condition] = []) -> Lab<Failing> fails SignatureError {
   variables = symbols.filter(symbol => symbol.arity is none).map(symbol => symbol.name)
   functions = symbols.filter_map(symbol => {
     Function { name: symbol.name, takes: List.filled(try symbol.arity, Text("T")), returns: "T" }
   })
 
-  Lab(Signature([Type { name: "T", variables }], functions), Failing {}, _ => 0, 1)
+  Lab(Signature([Type { name: "T", variables }], functions, conditions), Failing {}, _ => 0, 1)
 }
 
 fn expect_to_read_back(lab: Lab<Failing>, law: Law) {
@@ -31,6 +32,7 @@ fn expect_to_read_back(lab: Lab<Failing>, law: Law) {
 // Pieces that mean something to the notation, or to code that splits and trims text.
 const pieces: List<Text> = [
   "x",
+  "if",
   "unless",
   "both",
   "fail",
@@ -97,6 +99,40 @@ test "a law reads back, with any names that are accepted" (
   left = built(symbols, edit for_left)
   law = Law { type_name: "T", left, right: built(symbols, edit for_right), may_fail }
   expect_to_read_back(lab_of(symbols), law)
+}
+
+test "a law with a condition reads back, whichever of its names is awkward" {
+  name = pieces[each(0..pieces.size)]
+  takes = List.filled(each(1, 2, 3), Text("T"))
+  y = Expression.variable("y")
+  plain: List<Symbol> = [Symbol { name: "y", arity: none }, Symbol { name: "*", arity: 2 }]
+  lab = lab_of(plain, [Condition { name, takes }]) catch :unwritable_name(_) { return }
+  expect_conditions_to_read_back(lab, name, takes.size, y)
+
+  arities: List<Arity?> = [none, 0, 1, 2]
+  for arity in arities {
+    used: Expression = if arity is some(count) {
+      :call(name, List.filled(count, y))
+    } else {
+      :variable(name)
+    }
+
+    for condition in ["<", "p"] {
+      other = lab_of(plain + [Symbol { name, arity }], [Condition { name: condition, takes }])
+      expect_conditions_to_read_back(other, condition, takes.size, used)
+    }
+  }
+}
+
+// Puts `used` on each side of the `if`, with and without parentheses.
+fn expect_conditions_to_read_back(lab: Lab<Failing>, name: Str, arity: Size, used: Expression) {
+  parts: List<Expression> = [used, :call("*", [used, used])]
+  for side in parts {
+    for argument in parts {
+      condition = Expression.call(name, List.filled(arity, argument))
+      expect_to_read_back(lab, Law { type_name: "T", left: side, right: side, condition })
+    }
+  }
 }
 
 test "a name of one or two awkward pieces is refused, or reads back in every position" {
