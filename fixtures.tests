@@ -2,7 +2,7 @@
 
 import ./expressions { Law }
 import ./reading
-import ./signatures { Function, Signature, Type }
+import ./signatures { Condition, Function, Signature, Type }
 
 pub fn arithmetic() -> Signature {
   Signature(
@@ -16,6 +16,7 @@ pub fn arithmetic() -> Signature {
       Function { name: "+", takes: ["Int", "Int"], returns: "Int" },
       Function { name: "*", takes: ["Int", "Int"], returns: "Int" },
     ],
+    [Condition { name: "<=", takes: ["Int", "Int"] }, Condition { name: "even", takes: ["Int"] }],
   ) catch e {
     panic("{e}")
   }

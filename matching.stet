@@ -56,24 +56,39 @@ internal fn bind(pattern: Expression, target: Expression, edit bindings: Binding
 }
 
 // Says whether a law is the general one, either way round, with expressions put in place of its
-// variables. The types matter because a law such as `a = b` would otherwise match every other.
+// variables. The types matter because a law such as `a = b` would otherwise match every other. If
+// the general law has a condition, the same replacement has to give this one's.
 internal fn is_instance(law: Law, general: Law) -> Bool {
   claim every bindings: Bindings {
     if is_substitution(law, general, bindings) { result }
   }
 
   law.type_name == general.type_name
-    and (has_sides(general, law.left, law.right) or has_sides(general, law.right, law.left))
+    and (has_parts(general, law.left, law.right, law.condition)
+      or has_parts(general, law.right, law.left, law.condition))
 }
 
-fn has_sides(general: Law, left: Expression, right: Expression) -> Bool {
+fn has_parts(general: Law, left: Expression, right: Expression, condition: Expression?) -> Bool {
   var bindings = Bindings()
-  bind(general.left, left, edit bindings) and bind(general.right, right, edit bindings)
+  if not (bind(general.left, left, edit bindings) and bind(general.right, right, edit bindings)) {
+    return false
+  }
+
+  pattern = general.condition else return true
+  condition is some(target) and bind(pattern, target, edit bindings)
 }
 
 // Whether these bindings turn the general law into the other one, which names the same type.
 internal spec fn is_substitution(law: Law, general: Law, bindings: Bindings) -> Bool {
-  law.type_name == general.type_name and gives_sides(general, bindings, law)
+  law.type_name == general.type_name
+    and gives_sides(general, bindings, law)
+    and gives_condition(general, bindings, law)
+}
+
+// Whether these bindings turn the general law's condition, if it has one, into the other's.
+internal spec fn gives_condition(general: Law, bindings: Bindings, law: Law) -> Bool {
+  pattern = general.condition else return true
+  law.condition is some(target) and turns_into(pattern, bindings, target)
 }
 
 // Whether these bindings turn the general law's sides into the other's, either way round.

@@ -16,6 +16,23 @@ test "a law about one type has no instances in another" {
   expect not is_instance(law("x + 0 = x"), law("u = v"))
 }
 
+test "the same replacement has to give the condition" {
+  general = law("x * y = x if x <= y")
+  expect is_instance(law(each("y * x = y if y <= x", "-(z) = -(z) * 0 if -(z) <= 0")), general)
+  expect not is_instance(
+    law(each("x * y = x if y <= x", "x * y = x if even(x)", "x * x = x")),
+    general,
+  )
+}
+
+test "adding a condition to an instance leaves it one" {
+  expect is_instance(law("y + 0 = y if even(y)"), law("x + 0 = x"))
+}
+
+test "a condition may only match one way round" {
+  expect is_instance(law("x * y = y * x if y <= x"), law("x * y = y * x if x <= y"))
+}
+
 test "variables are replaced all at once" {
   swap = law("x = y")
   var bindings = Bindings()

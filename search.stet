@@ -3,7 +3,9 @@
 import ./enumeration { Candidate, Id, Node, is_buildable }
 import ./expressions { Expression, Law }
 import ./groups { Groups }
-import ./matching { Bindings, gives_sides, is_instance, keeps_types, is_substitution, substitute }
+import ./matching {
+  Bindings, gives_condition, gives_sides, is_instance, keeps_types, is_substitution, substitute,
+}
 import ./pruning { Rules }
 import ./reading { deepest_nesting }
 import ./shortcuts
@@ -260,7 +262,9 @@ internal spec fn has_no_typed_instances(signature: Signature, laws: [Law]) -> Bo
   every later in 0..laws.size {
     every earlier in 0..later {
       every bindings: Bindings {
-        not (keeps_types(signature, bindings) and gives_sides(laws[earlier], bindings, laws[later]))
+        not (keeps_types(signature, bindings)
+          and gives_sides(laws[earlier], bindings, laws[later])
+          and gives_condition(laws[earlier], bindings, laws[later]))
       }
     }
   }
