@@ -1,14 +1,14 @@
 // The search for laws: enumerate, group, prune and confirm, a size at a time.
 
-import ./enumeration { Candidate, Id, Node, is_buildable }
-import ./expressions { Expression, Law }
+import ./budgets { Budget }
+import ./expressions { Law }
 import ./groups { Groups }
 import ./matching {
-  Bindings, gives_condition, gives_sides, is_instance, keeps_types, is_substitution, substitute,
+  Bindings, gives_condition, gives_sides, is_instance, keeps_types, is_substitution,
 }
+import ./proposals { propose, renamed }
 import ./pruning { Rules }
 import ./reading { deepest_nesting }
-import ./shortcuts
 import ./signatures { Signature }
 import ./trials { Subject, TrialCount, Trials }
 
@@ -100,72 +100,34 @@ internal fn discover<S: Subject>(
     last new_law(_, earlier, _, _, _) returned some(_) and earlier == result.laws
   }
 
-  needed_successes = min(options.min_successes, trials.values.size)
-  var laws = List<Law>(), rules = Rules(), tried = 0
+  var laws = List<Law>(), rules = Rules(), budget = Budget(options.budget)
   for size in 1..options.max_size + 1 {
-    invariant groups.has_finished(size - 1)
+    invariant groups.has_finished(size - 1) and not budget.has_run_out
     invariant has_considered_all_but([]) and has_every_new_law(laws)
     invariant groups.catalog.signature == signature
     invariant every law in laws { signature.fits(law) }
 
-    // Asking for one more than can be afforded shows whether the budget is enough.
-    affordable = options.budget - tried
-    candidates = groups.catalog.candidates(size, affordable + 1)
-    var proposals = Set<Law>(), duplicates = List<(Node, Id)>()
-    spec before = groups
-    for at, candidate in candidates.first_items(affordable) {
-      invariant groups.placed == before.placed + candidates[..at]
-      invariant every other: Candidate {
-        if other.symbol_count <= size {
-          is_buildable(signature, groups.catalog.kept, other)
-            == is_buildable(signature, before.catalog.kept, other)
-        }
-      }
-
-      invariant groups.catalog.signature == signature
-      invariant every proposal in proposals { signature.fits(proposal) }
-      invariant has_considered_all_but(proposals.keys())
-
-      :same_as(id) = groups.place(trials, candidate, needed_successes) else continue
-      duplicates.push((candidate.node, id))
-      if shortcuts.leads_to(rules, groups.catalog, candidate.node, id, options.pruning_effort) {
-        continue
-      }
-
-      left = groups.catalog.expression(candidate.node)
-      right = groups.catalog.expression(groups.catalog.nodes[id])
-      proposals.add(renamed(signature, Law { type_name: candidate.type_name, left, right }))
-    }
-
-    tried += min(candidates.size, affordable)
-    preferred = proposals.keys().sorted_by(preference)
+    equations = propose(edit groups, trials, size, rules, options, edit budget)
+    preferred = equations.keys().sorted_by(preference)
     for at, proposal in preferred {
       invariant has_considered_all_but(preferred[at..]) and has_every_new_law(laws)
       invariant every law in laws { signature.fits(law) }
 
       law = new_law(proposal, laws, rules, trials, options) else continue
       if laws.size == options.max_laws {
-        return Discovery { laws, ending: :too_many_laws(size), expressions_tried: tried }
+        return Discovery { laws, ending: :too_many_laws(size), expressions_tried: budget.spent }
       }
 
       rules.learn(law)
       laws.push(law)
     }
 
-    if candidates.size > affordable {
-      return Discovery { laws, ending: :out_of_budget(size), expressions_tried: tried }
-    }
-
-    // This has to wait until the size is finished, or a law could be derived from itself.
-    prove groups.has_finished(size)
-    for (node, id) in duplicates {
-      invariant groups.catalog.signature == signature and groups.has_finished(size)
-
-      groups.equate(node, id)
+    if budget.has_run_out {
+      return Discovery { laws, ending: :out_of_budget(size), expressions_tried: budget.spent }
     }
   }
 
-  Discovery { laws, ending: :complete, expressions_tried: tried }
+  Discovery { laws, ending: :complete, expressions_tried: budget.spent }
 }
 
 // Returns none if the proposal follows from the laws so far, or turns out not to hold.
@@ -196,30 +158,6 @@ fn confirmed<S: Subject>(proposal: Law, trials: Trials<S>, needed_successes: Int
   successes = trials.successes(proposal.left)
   law = Law { ..proposal, may_fail: successes < trials.values.size }
   if successes >= needed_successes and trials.judge(law) is :passed { law } else { none }
-}
-
-// Renames variables so that each type's are met in the signature's order: x, then y, then z.
-fn renamed(signature: Signature, law: Law) -> Law {
-  claim if signature.fits(law) { signature.fits(result) }
-
-  var unused = copy signature.variables, new_names = Map<Text, Expression>()
-  for name in law.variables() {
-    invariant every other in unused { signature.variables.has(other) }
-    invariant every variable in signature.variables {
-      if new_names.get(variable.name) is some(new) { signature.has_type(new, variable.type_name) }
-    }
-
-    variable = signature.variable(name) else panic("a proposal's variables are the signature's")
-    at = unused.find_where(other => other.type_name == variable.type_name)
-      else panic("a type has as many names as it has variables")
-
-    new_names[name] = :variable(unused.remove(at).name)
-  }
-
-  var bindings = Bindings()
-  for name, variable in new_names { bindings[name] = variable }
-  prove keeps_types(signature, bindings)
-  Law { ..law, left: substitute(law.left, bindings), right: substitute(law.right, bindings) }
 }
 
 // Orders the proposals of one size. General ones come first, so that their special cases are
