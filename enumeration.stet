@@ -116,7 +116,7 @@ internal fn Catalog.candidates(self, symbol_count: Int, limit: Int) -> List<Cand
 }
 
 // Returns the first `limit` ways to fill these parameters with exactly `total` symbols.
-fn Catalog.argument_lists(self, types: [Text], total: Int, limit: Int) -> List<List<Id>> {
+internal fn Catalog.argument_lists(self, types: [Text], total: Int, limit: Int) -> List<List<Id>> {
   decreases types.size
   proved require limit >= 0
 

@@ -23,6 +23,7 @@ pub type TrialCount = trials.TrialCount
 pub type Verdict<Value> = trials.Verdict<Value>
 pub type Counterexample<Value> = trials.Counterexample<Value>
 pub type SymbolCount = search.SymbolCount
+pub type ConditionSize = search.ConditionSize
 pub type Options = search.Options
 pub type Ending = search.Ending
 pub type Discovery = search.Discovery

@@ -14,6 +14,7 @@ import ./trials { Subject, TrialCount, Trials }
 
 // A larger expression might be nested too deeply to be read back.
 pub type SymbolCount = Int where 1 <= it <= deepest_nesting
+pub type ConditionSize = Int where 0 <= it <= deepest_nesting
 
 pub data Options {
   // The most symbols on either side of a law. `reverse(xs ++ ys)` has four.
@@ -24,11 +25,13 @@ pub data Options {
   // thousands, the budget alone would allow a search of hours.
   max_laws: Size = 500,
   // An expression that sometimes fails has to succeed on this many trials to be in a law. With less
-  // evidence, its laws would often be coincidences.
+  // evidence, its laws would often be coincidences. A condition has to be met on this many too.
   min_successes: TrialCount = 10,
   // How many expressions to rewrite in trying to derive a law from earlier ones. With 0, only
   // direct instances of an earlier law are left out.
   pruning_effort: Size = 100,
+  // The most symbols in a law's condition. `length(xs) <= n` has four. With 0, none is tried.
+  max_condition_size: ConditionSize = 3,
 }
 
 // A search that was cut short holds the size that it was on. Every smaller one was finished.

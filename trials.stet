@@ -1,5 +1,6 @@
 // Runs expressions and laws on generated values.
 
+import bitset { BitSet }
 import ./expressions { Expression, Law }
 import ./signatures { Signature }
 
@@ -98,13 +99,26 @@ internal fn Trials.outcome(self, expression: Expression, trial: Int) -> S.Value?
 }
 
 // A condition isn't met if it fails, or one of its arguments does.
-internal fn Trials.meets(self, condition: Expression, trial: Int) -> Bool {
+fn Trials.meets(self, condition: Expression, trial: Int) -> Bool {
   claim result == @is_met_on(condition, trial)
 
   :call(name, arguments) = condition else panic("a condition is a call")
   var values = List<S.Value>()
   for argument in arguments { values.push(@outcome(argument, trial) else return false) }
   @subject.evaluate_condition(name, values) == true
+}
+
+internal fn Trials.meeting(self, condition: Expression) -> BitSet {
+  claim every trial: Int {
+    result.has(trial) == (0 <= trial < @values.size and @is_met_on(condition, trial))
+  }
+
+  var met = BitSet.new()
+  for trial in 0..@values.size {
+    if @meets(condition, trial) { met.add(trial) }
+  }
+
+  met
 }
 
 internal fn Trials.successes(self, expression: Expression) -> Int {
