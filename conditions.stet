@@ -20,7 +20,7 @@ internal fn list_conditions<S: Subject>(
   edit budget: Budget,
 ) -> Conditions {
   needed_successes = min(options.min_successes, trials.values.size)
-  var arguments = Groups<S>.new(signature), found = List<(Expression, BitSet)>()
+  var arguments = Groups<S>.new(signature, trials.numbers()), found = List<(Expression, BitSet)>()
   for size in 1..options.max_condition_size + 1 {
     for condition in signature.conditions {
       lists = arguments.catalog.argument_lists(condition.takes, size - 1, budget.worth_listing())

@@ -10,6 +10,9 @@ import ./trials { Subject, Trials }
 
 internal type Groups<S: Subject> {
   internal readonly catalog: Catalog,
+  // The trials that expressions are compared on. Elsewhere here, a trial is a position in this
+  // list.
+  internal readonly trial_numbers: List<Size>,
   // What a kept expression gives on each trial. Most are never used as arguments, so this is only
   // filled in when one is.
   remembered: Map<Id, List<S.Value?>>,
@@ -43,8 +46,14 @@ type Branch<Value> { outcome: Value?, next: Size }
 
 internal type Placement = first_of_its_kind | same_as(Id) | fails_too_often
 
-internal fn Groups.new(take signature: Signature) -> Groups<S> {
-  Groups { catalog: Catalog(signature), remembered: Map(), decisions: [], roots: Map() }
+internal fn Groups.new(take signature: Signature, take trial_numbers: List<Size>) -> Groups<S> {
+  Groups {
+    catalog: Catalog(signature),
+    trial_numbers,
+    remembered: Map(),
+    decisions: [],
+    roots: Map(),
+  }
 }
 
 // Finds a candidate's group, or keeps it as the first of a new one. One that succeeds on too few
@@ -157,7 +166,7 @@ fn are_alike<S: Subject>(subject: S, a: S.Value?, b: S.Value?) -> Bool {
 
 fn Groups.first_difference(self, trials: Trials<S>, node: Node, id: Id) -> Size? {
   known = @remembered.get(id)
-  for trial in 0..trials.values.size {
+  for trial in 0..@trial_numbers.size {
     outcome = @outcome(trials, node, trial)
     is_alike = if known is some(outcomes) {
       are_alike(trials.subject, outcome, outcomes[trial])
@@ -173,7 +182,7 @@ fn Groups.first_difference(self, trials: Trials<S>, node: Node, id: Id) -> Size?
 
 fn Groups.succeeds_often(self, trials: Trials<S>, node: Node, needed: Int) -> Bool {
   var successes = 0
-  for trial in 0..trials.values.size {
+  for trial in 0..@trial_numbers.size {
     if @outcome(trials, node, trial) is not none { successes += 1 }
     if successes >= needed { return true }
   }
@@ -184,14 +193,14 @@ fn Groups.succeeds_often(self, trials: Trials<S>, node: Node, needed: Int) -> Bo
 fn Groups.remember(edit self, trials: Trials<S>, id: Id) {
   if @remembered.has(id) { return }
   outcomes =
-    List.filled_by(trials.values.size, trial => @outcome(trials, @catalog.nodes[id], trial))
+    List.filled_by(@trial_numbers.size, trial => @outcome(trials, @catalog.nodes[id], trial))
   @remembered[id] = outcomes
 }
 
 // Makes at most one call of the evaluator, since a node's arguments have been remembered.
 fn Groups.outcome(self, trials: Trials<S>, node: Node, trial: Int) -> S.Value? {
   match node {
-    :variable(name) => trials.values[trial][name]
+    :variable(name) => trials.values[@trial_numbers[trial]][name]
     :call(name, arguments) => {
       var values = List<S.Value>()
       for id in arguments { values.push(try @remembered[id][trial]) }

@@ -32,7 +32,7 @@ test "groups agree with running every expression on every trial" {
   trial_count = each(1, 4, 30)
   needed = trial_count.ceil_div(2)
   trials = Trials(signature, Clockwork { buckets: each(1, 2, 5) }, _ => rng.below(5), trial_count)
-  var groups = Groups<Clockwork>.new(signature), behaviours = List<List<Int?>>()
+  var groups = Groups<Clockwork>.new(signature, trials.numbers()), behaviours = List<List<Int?>>()
   for size in 1..=7 {
     for candidate in groups.catalog.candidates(size, 100_000) {
       expression = groups.catalog.expression(candidate.node)
@@ -58,7 +58,19 @@ test "one trial is enough to tell two expressions apart, wherever it comes" {
   values[each(0, 301, 599)] = 1
   trials =
     Trials(signature, Clockwork { buckets: 1 }, _ => values.pop() else panic("too many"), 300)
-  var groups = Groups<Clockwork>.new(signature)
+  var groups = Groups<Clockwork>.new(signature, trials.numbers())
   for candidate in groups.catalog.candidates(1, 2) { _ = groups.place(trials, candidate, 1) }
   expect groups.catalog.nodes.size == 2
+}
+
+test "only the chosen trials count" {
+  signature = Signature([Type { name: "Int", variables: ["x", "y"] }], [])
+
+  // x and y only differ in trial 1.
+  var values: List<Int> = [3, 3, 2, 1, 0, 0]
+  trials = Trials(signature, Clockwork { buckets: 1 }, _ => values.pop() else panic("too many"), 3)
+  (first, group_count) = each((0, 1), (1, 2))
+  var groups = Groups<Clockwork>.new(signature, [first, 2])
+  for candidate in groups.catalog.candidates(1, 2) { _ = groups.place(trials, candidate, 2) }
+  expect groups.catalog.nodes.size == group_count
 }

@@ -58,7 +58,7 @@ pub fn Lab.discover(self, options: Options = Options {}) -> Discovery uses nothi
   // So what the search claims about how it ended holds here too.
   claim last search.discover(_, _, given, _) returned found and given == options and found == result
 
-  var groups = Groups<S>.new(@signature)
+  var groups = Groups<S>.new(@signature, @trials.numbers())
   search.discover(@signature, @trials, options, edit groups)
 }
 

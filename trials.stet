@@ -84,6 +84,8 @@ internal fn Trials.new(
   Trials { subject, values }
 }
 
+internal fn Trials.numbers(self) -> List<Size> { List.filled_by(@values.size, trial => trial) }
+
 // Returns none if any call in the expression fails.
 internal fn Trials.outcome(self, expression: Expression, trial: Int) -> S.Value? {
   claim identical(result, @meaning(expression, trial))
