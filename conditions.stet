@@ -2,8 +2,9 @@
 
 import bitset { BitSet }
 import ./budgets { Budget }
-import ./expressions { Expression }
+import ./expressions { Expression, Law }
 import ./groups { Groups }
+import ./renaming { with_first_names }
 import ./search { Options }
 import ./signatures { Signature }
 import ./trials { Subject, Trials }
@@ -42,4 +43,44 @@ internal fn list_conditions<S: Subject>(
 
   found.sort_by_int(((_, met)) => -met.count())
   Conditions { met: Map.of_pairs(found) }
+}
+
+// Returns the conditions to search under, with their trials. A search finds the same equations
+// under two that differ only in their variables' names, or that the same trials meet, so only the
+// first is chosen. One that every trial meets is never needed.
+internal fn Conditions.distinct(
+  self,
+  signature: Signature,
+  trial_count: Size,
+) -> List<(Expression, List<Size>)> {
+  var shapes = Set<Expression>()
+  var trial_sets = Set<List<u64>>()
+  var chosen = List<(Expression, List<Size>)>()
+  for call, met in @met {
+    if met.count() == trial_count { continue }
+    has_new_shape = shapes.add(with_first_names(signature, call.variables(), call))
+    has_new_trials = trial_sets.add(met.key())
+    if has_new_shape and has_new_trials { chosen.push((call, met.list())) }
+  }
+
+  chosen
+}
+
+// Puts a proposal's equation under the widest condition that includes the proposal's own, has no
+// variables but the sides', and makes it hold. Returns none if there isn't one, or none is needed.
+internal fn Conditions.widened<S: Subject>(self, trials: Trials<S>, proposal: Law) -> Law? {
+  equation = Law { ..proposal, condition: none }
+  if trials.judge(Law { ..equation, may_fail: true }) is :passed { return none }
+  narrow = trials.meeting(try proposal.condition)
+  agreed = trials.agreeing(equation)
+  variables = equation.variables()
+  for call, met in @met {
+    if met.has_all(narrow)
+        and agreed.has_all(met)
+        and call.variables().all(name => variables.has(name)) {
+      return Law { ..equation, condition: call }
+    }
+  }
+
+  none
 }

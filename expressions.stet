@@ -43,6 +43,12 @@ pub fn Law.variables(self) -> List<Text> {
   names
 }
 
+internal fn Expression.variables(self) -> List<Text> {
+  var names = List<Text>()
+  @collect_variables(edit names)
+  names
+}
+
 fn Expression.collect_variables(self, edit names: List<Text>) {
   claim every name: Text {
     names.has(name) == ((old names).has(name) or @mentions(name))

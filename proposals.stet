@@ -4,17 +4,18 @@ import ./budgets { Budget }
 import ./enumeration { Candidate, Id, Node, is_buildable }
 import ./expressions { Expression, Law }
 import ./groups { Groups }
-import ./matching { Bindings, keeps_types, substitute }
 import ./pruning { Rules }
+import ./renaming { renamed }
 import ./search { Options }
 import ./shortcuts
-import ./signatures { Signature }
 import ./trials { Subject, Trials }
 
-// Leaves out the equations that are quickly seen to follow from the rules.
+// Leaves out the equations that are quickly seen to follow from the rules. With a condition,
+// `groups` compares expressions on the trials that meet it, and each equation is proposed under it.
 internal fn propose<S: Subject>(
   edit groups: Groups<S>,
   trials: Trials<S>,
+  condition: Expression?,
   size: Int,
   rules: Rules,
   options: Options,
@@ -28,7 +29,14 @@ internal fn propose<S: Subject>(
     groups.has_finished(if budget.has_run_out { size - 1 } else { size })
   }
 
-  needed_successes = min(options.min_successes, trials.values.size)
+  // A side can't fail on a trial that meets its law's condition.
+  trial_count = groups.trial_numbers.size
+  needed_successes = if condition is none {
+    min(options.min_successes, trial_count)
+  } else {
+    trial_count
+  }
+
   candidates = groups.catalog.candidates(size, budget.worth_listing())
   var proposals = Set<Law>(), duplicates = List<(Node, Id)>()
   spec before = groups
@@ -56,6 +64,7 @@ internal fn propose<S: Subject>(
       type_name: candidate.type_name,
       left,
       right,
+      condition,
     }))
   }
 
@@ -69,28 +78,4 @@ internal fn propose<S: Subject>(
   }
 
   proposals
-}
-
-// Renames variables so that each type's are met in the signature's order: x, then y, then z.
-internal fn renamed(signature: Signature, law: Law) -> Law {
-  claim if signature.fits(law) { signature.fits(result) }
-
-  var unused = copy signature.variables, new_names = Map<Text, Expression>()
-  for name in law.variables() {
-    invariant every other in unused { signature.variables.has(other) }
-    invariant every variable in signature.variables {
-      if new_names.get(variable.name) is some(new) { signature.has_type(new, variable.type_name) }
-    }
-
-    variable = signature.variable(name) else panic("a proposal's variables are the signature's")
-    at = unused.find_where(other => other.type_name == variable.type_name)
-      else panic("a type has as many names as it has variables")
-
-    new_names[name] = :variable(unused.remove(at).name)
-  }
-
-  var bindings = Bindings()
-  for name, variable in new_names { bindings[name] = variable }
-  prove keeps_types(signature, bindings)
-  Law { ..law, left: substitute(law.left, bindings), right: substitute(law.right, bindings) }
 }

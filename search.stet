@@ -1,14 +1,17 @@
 // The search for laws: enumerate, group, prune and confirm, a size at a time.
 
 import ./budgets { Budget }
+import ./conditional { propose_conditional, start_subsearches }
+import ./conditions { list_conditions }
 import ./expressions { Law }
 import ./groups { Groups }
 import ./matching {
   Bindings, gives_condition, gives_sides, is_instance, keeps_types, is_substitution,
 }
-import ./proposals { propose, renamed }
+import ./proposals { propose }
 import ./pruning { Rules }
 import ./reading { deepest_nesting }
+import ./renaming { renamed }
 import ./signatures { Signature }
 import ./trials { Subject, TrialCount, Trials }
 
@@ -104,14 +107,26 @@ internal fn discover<S: Subject>(
   }
 
   var laws = List<Law>(), rules = Rules(), budget = Budget(options.budget)
+  conditions = list_conditions(signature, trials, options, edit budget)
+  var subsearches = start_subsearches(signature, trials, conditions)
   for size in 1..options.max_size + 1 {
-    invariant groups.has_finished(size - 1) and not budget.has_run_out
+    invariant groups.has_finished(size - 1)
     invariant has_considered_all_but([]) and has_every_new_law(laws)
     invariant groups.catalog.signature == signature
     invariant every law in laws { signature.fits(law) }
 
-    equations = propose(edit groups, trials, size, rules, options, edit budget)
-    preferred = equations.keys().sorted_by(preference)
+    plain = propose(edit groups, trials, none, size, rules, options, edit budget)
+    conditional = propose_conditional(
+      edit subsearches,
+      signature,
+      trials,
+      conditions,
+      size,
+      rules,
+      options,
+      edit budget,
+    )
+    preferred = plain.keys().sorted_by(preference) + conditional.keys().sorted_by(preference)
     for at, proposal in preferred {
       invariant has_considered_all_but(preferred[at..]) and has_every_new_law(laws)
       invariant every law in laws { signature.fits(law) }
@@ -121,7 +136,7 @@ internal fn discover<S: Subject>(
         return Discovery { laws, ending: :too_many_laws(size), expressions_tried: budget.spent }
       }
 
-      rules.learn(law)
+      if law.condition is none { rules.learn(law) }
       laws.push(law)
     }
 
@@ -152,6 +167,10 @@ fn new_law<S: Subject>(
 
   if laws.any(earlier => is_instance(proposal, earlier)) { return none }
   if rules.imply(proposal, options.pruning_effort) { return none }
+  if proposal.condition is not none {
+    return if trials.judge(proposal) is :passed { proposal } else { none }
+  }
+
   confirmed(proposal, trials, min(options.min_successes, trials.values.size))
 }
 

@@ -123,6 +123,18 @@ internal fn Trials.meeting(self, condition: Expression) -> BitSet {
   met
 }
 
+// Returns the trials on which both sides succeed and are the same, whatever the law's condition is.
+internal fn Trials.agreeing(self, law: Law) -> BitSet {
+  var agreed = BitSet.new()
+  for trial in 0..@values.size {
+    left = @outcome(law.left, trial) else continue
+    right = @outcome(law.right, trial) else continue
+    if @subject.is_same(left, right) { agreed.add(trial) }
+  }
+
+  agreed
+}
+
 internal fn Trials.successes(self, expression: Expression) -> Int {
   claim result == @success_count(expression)
 

@@ -27,8 +27,16 @@ pub Numbers is Subject {
       ("::", [:number(x), :list(xs)]) => :list([x] + xs)
       ("reverse", [:list(xs)]) => :list(xs.reversed())
       ("sort", [:list(xs)]) => :list(xs.sorted())
+      ("take", [:number(n), :list(xs)]) => :list(xs.first_items(n))
       ("length", [:list(xs)]) => :number(xs.size)
       ("first", [:list(xs)]) => :number(try xs.first())
+      else => panic("{name} can't take {arguments}")
+    }
+  }
+
+  fn evaluate_condition(self, name: Str, arguments: [Value]) -> Bool? {
+    match (name, arguments) {
+      ("<=", [:number(x), :number(y)]) => x <= y
       else => panic("{name} can't take {arguments}")
     }
   }

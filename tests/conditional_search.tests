@@ -1,0 +1,82 @@
+import laws { Condition, Discovery, Function, Lab, Options, Signature, Type }
+import ./billing { billing_lab }
+import ./subjects { Numbers, Value }
+
+fn texts(found: Discovery) -> List<Text> { found.laws.map(law => "{law}") }
+
+fn conditional(found: Discovery) -> List<Text> {
+  found.laws.filter(law => law.condition is not none).map(law => "{law}")
+}
+
+test "laws with conditions are found, and leave the others as they were" {
+  functions = each("+ cap refund", "refund cap +")
+  found = billing_lab(functions, each("< <=", "<= <")).discover(Options { max_size: 5 })
+  expect found.ending == :complete
+  expect texts(found).has("cap(a, b) = a if a <= b")
+    and texts(found).has("refund(a, b) + b = a if b <= a")
+  expect found.laws.filter(law => law.condition is none)
+    == billing_lab(functions, "").discover(Options { max_size: 5 }).laws
+
+  // The first doesn't need its condition, and the second holds under a wider one.
+  expect not texts(found).has("a + b = b + a if a <= b")
+  expect not texts(found).any(text => text.contains(" < "))
+}
+
+test "the wider condition stays, even if it's written the other way round" {
+  found = billing_lab("cap", each("< >=", ">= <")).discover(Options { max_size: 3 })
+  expect conditional(found)[0] == "cap(a, b) = a if b >= a"
+}
+
+test "of two conditions that the same trials meet, the first stays" {
+  (conditions, law) =
+    each(("<= >=", "cap(a, b) = a if a <= b"), (">= <=", "cap(a, b) = a if b >= a"))
+  found = billing_lab("cap", conditions).discover(Options { max_size: 3 })
+  expect conditional(found).filter(text => text.starts_with("cap(a, b) = a")) == [law]
+}
+
+test "with no room for a condition, the search is the one with none described" {
+  options = Options { max_size: 5, max_condition_size: each(0, 1, 2) }
+  expect billing_lab().discover(options) == billing_lab(conditions: "").discover(options)
+}
+
+test "the budget pays for conditions, and for each expression that's tried under one" {
+  // Listing the conditions takes 3 arguments and 9 calls. Then there are 3 variables and 9 calls of
+  // `cap`, which are each tried with no condition and again under `a < b`.
+  budget = each(0..=37)
+  found = billing_lab("cap", "<").discover(Options { max_size: 3, budget })
+  expect found.expressions_tried == min(budget, 36)
+  expect found.ending == match budget {
+    0..=17 => :out_of_budget(1)
+    18..=35 => :out_of_budget(3)
+    else => :complete
+  }
+}
+
+// Its trials pair each list of up to three 0s and 1s with each n from 0 to 3.
+fn take_lab() -> Lab<Numbers> {
+  signature = Signature(
+    [Type { name: "List", variables: ["xs"] }, Type { name: "Int", variables: ["n"] }],
+    [
+      Function { name: "length", takes: ["List"], returns: "Int" },
+      Function { name: "take", takes: ["Int", "List"], returns: "List" },
+    ],
+    [Condition { name: "<=", takes: ["Int", "Int"] }],
+  )
+
+  var values = List<Value>()
+  for length in 0..=3 {
+    for bits in 0..1 << length {
+      xs = List.filled_by(length, at => (bits >> at) & 1)
+      for n in 0..=3 { values.append([:number(n), :list(xs)]) }
+    }
+  }
+
+  Lab(signature, Numbers {}, _ => values.pop() else panic("too many values were drawn"), 60)
+}
+
+test "a condition's size has a limit of its own" {
+  expect "{take_lab().discover(Options { max_size: 3, max_condition_size: 4 })}"
+    == "take(n, xs) = xs if length(xs) <= n"
+
+  expect take_lab().discover(Options { max_size: 3 }).laws == []
+}
