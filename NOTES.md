@@ -26,8 +26,8 @@
    condition, and the law holds on every trial that does.
 
 ## Other rules that a user would notice
-- Laws come in order of their larger side, which is on the left. Within a size, those with a condition
-  come last, and otherwise those with more variables come first.
+- Laws come in order of their larger side, which is on the left. Within a size, those with more
+  variables come first, but those with a condition come last, with the shortest right side first.
 - In a search that completes, the laws with no condition are the same, in the same order, as if no
   conditions were described.
 - A law is only found with a condition that it needs, that's met on `min_successes` trials, and whose

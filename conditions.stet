@@ -66,6 +66,13 @@ internal fn Conditions.distinct(
   chosen
 }
 
+// Says whether every trial that meets the law's condition is known to meet this one. It only looks
+// them up, so that pruning never runs the subject's code.
+internal fn Conditions.ensures(self, law: Law, other: Expression) -> Bool {
+  own = law.condition else return false
+  @met.get(own) is some(narrow) and @met.get(other) is some(wide) and wide.has_all(narrow)
+}
+
 // Puts a proposal's equation under the widest condition that includes the proposal's own, has no
 // variables but the sides', and makes it hold. Returns none if there isn't one, or none is needed.
 internal fn Conditions.widened<S: Subject>(self, trials: Trials<S>, proposal: Law) -> Law? {

@@ -78,6 +78,21 @@ fn has_parts(general: Law, left: Expression, right: Expression, condition: Expre
   condition is some(target) and bind(pattern, target, edit bindings)
 }
 
+// Says whether a law's sides differ only by instances of earlier laws. Rewriting finds most such
+// laws too, but not if a side is a lone variable, or has variables that the other lacks.
+internal fn only_applies(signature: Signature, law: Law, earlier: [Law]) -> Bool {
+  if law.left == law.right or earlier.any(general => is_instance(law, general)) { return true }
+  (:call(name, lefts), :call(right_name, rights)) = (law.left, law.right) else return false
+  if name != right_name { return false }
+  function = signature.function(name) else panic("a proposal's functions are the signature's")
+  for at, type_name in function.takes {
+    inner = Law { ..law, type_name, left: lefts[at], right: rights[at] }
+    if not only_applies(signature, inner, earlier) { return false }
+  }
+
+  true
+}
+
 // Whether these bindings turn the general law into the other one, which names the same type.
 internal spec fn is_substitution(law: Law, general: Law, bindings: Bindings) -> Bool {
   law.type_name == general.type_name

@@ -1,4 +1,4 @@
-import ./fixtures { law }
+import ./fixtures { arithmetic, law }
 
 test "an instance is recognized either way round" {
   general = law("x + 0 = x")
@@ -31,6 +31,23 @@ test "adding a condition to an instance leaves it one" {
 
 test "a condition may only match one way round" {
   expect is_instance(law("x * y = y * x if y <= x"), law("x * y = y * x if x <= y"))
+}
+
+fn applies(text: Str, earlier: Str) -> Bool {
+  only_applies(arithmetic(), law(text), [law(earlier)])
+}
+
+test "a law that's applied inside a larger expression is recognized" {
+  expect applies("-(z + (y * x)) = -(z + y) if y <= x", "x * y = x if x <= y")
+  expect applies("z + z = 0 + 0 if even(z)", "x = 0 if even(x)")
+  expect applies("-(y * 0) = -(z * 0) if even(y)", "x * 0 = y * 0")
+}
+
+test "the rest of the sides, the condition and the type all have to match" {
+  expect not applies("z + z = 0 + y if even(z)", "x = 0 if even(x)")
+  expect not applies("y + z = y * 0 if even(z)", "x = 0 if even(x)")
+  expect not applies("y + z = y + 0 if even(y)", "x = 0 if even(x)")
+  expect not applies("-(x) = -(y) if even(x)", "u = v")
 }
 
 test "variables are replaced all at once" {

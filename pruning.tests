@@ -3,7 +3,7 @@ import ./fixtures { law }
 fn follows(goal: Str, earlier: [Str], effort: Size = 100) -> Bool {
   var rules = Rules()
   for text in earlier { rules.learn(law(text)) }
-  rules.imply(law(goal), effort)
+  rules.imply(law(goal), effort, call => law(goal).condition == call)
 }
 
 const commutes = "x + y = y + x"
@@ -27,6 +27,12 @@ test "a law that doesn't follow is kept" {
   expect not follows(associates, [commutes]) and not follows(commutes, [associates])
   expect not follows("x * y = y * x", [commutes, associates], 1 << 56)
   expect not follows("0 + x = x", ["x + 0 = x"])
+}
+
+test "a rule with a condition is only used where that's known to be met" {
+  earlier = [commutes, "x + y = x if x <= y"]
+  expect follows("-(y + z) = -(z) if z <= y", earlier)
+  expect not follows(each("-(y + z) = -(z) if y <= z", "-(y + z) = -(z)"), earlier)
 }
 
 test "with no effort, nothing is derived" {

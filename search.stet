@@ -2,11 +2,11 @@
 
 import ./budgets { Budget }
 import ./conditional { propose_conditional, start_subsearches }
-import ./conditions { list_conditions }
+import ./conditions { Conditions, list_conditions }
 import ./expressions { Law }
 import ./groups { Groups }
 import ./matching {
-  Bindings, gives_condition, gives_sides, is_instance, keeps_types, is_substitution,
+  Bindings, gives_condition, gives_sides, is_instance, keeps_types, only_applies, is_substitution,
 }
 import ./proposals { propose }
 import ./pruning { Rules }
@@ -94,7 +94,7 @@ internal fn discover<S: Subject>(
   claim if result.ending is :too_many_laws(_) { result.laws.size == options.max_laws }
 
   // Each proposal is judged by the caller's own options.
-  claim before new_law(_, _, _, _, given) { given == options }
+  claim before new_law(options: given) { given == options }
 
   // Unless it says that there are too many laws, it looked at every proposal and left none out.
   claim if result.ending is not :too_many_laws(_) {
@@ -103,7 +103,7 @@ internal fn discover<S: Subject>(
 
   // If it does say so, it really found one more.
   claim if result.ending is :too_many_laws(_) {
-    last new_law(_, earlier, _, _, _) returned some(_) and earlier == result.laws
+    last new_law(laws: earlier) returned some(_) and earlier == result.laws
   }
 
   var laws = List<Law>(), rules = Rules(), budget = Budget(options.budget)
@@ -126,17 +126,17 @@ internal fn discover<S: Subject>(
       options,
       edit budget,
     )
-    preferred = plain.keys().sorted_by(preference) + conditional.keys().sorted_by(preference)
+    preferred = plain.keys().sorted_by(preference) + conditional.keys().sorted_by(brevity)
     for at, proposal in preferred {
       invariant has_considered_all_but(preferred[at..]) and has_every_new_law(laws)
       invariant every law in laws { signature.fits(law) }
 
-      law = new_law(proposal, laws, rules, trials, options) else continue
+      law = new_law(proposal, laws, rules, trials, options, signature, conditions) else continue
       if laws.size == options.max_laws {
         return Discovery { laws, ending: :too_many_laws(size), expressions_tried: budget.spent }
       }
 
-      if law.condition is none { rules.learn(law) }
+      rules.learn(law)
       laws.push(law)
     }
 
@@ -155,18 +155,27 @@ fn new_law<S: Subject>(
   rules: Rules,
   trials: Trials<S>,
   options: Options,
+  signature: Signature,
+  conditions: Conditions,
 ) -> Law? {
   claim if result is some(law) { has_enough_successes(law, trials, options.min_successes) }
 
   // A proposal that has the evidence is only left out if pruning says so.
   claim if is_supported(proposal, trials, options.min_successes) and result is none {
-    is_instance(law: proposal) returned true or Rules.imply(law: proposal) returned true
+    is_instance(law: proposal) returned true
+      or Rules.imply(law: proposal) returned true
+      or only_applies(law: proposal) returned true
   }
 
   claim if result is some(law) { law.left == proposal.left and law.right == proposal.right }
 
+  effort = options.pruning_effort
   if laws.any(earlier => is_instance(proposal, earlier)) { return none }
-  if rules.imply(proposal, options.pruning_effort) { return none }
+  if proposal.condition is not none and effort > 0 and only_applies(signature, proposal, laws) {
+    return none
+  }
+
+  if rules.imply(proposal, effort, call => conditions.ensures(proposal, call)) { return none }
   if proposal.condition is not none {
     return if trials.judge(proposal) is :passed { proposal } else { none }
   }
@@ -190,6 +199,11 @@ fn preference(law: Law) -> (Int, Int, Bool, Int) {
   from_right = Law { ..law, left: law.right, right: law.left }.variables()
   (-variables.size, law.right.symbol_count(), variables != from_right, law.left.depth())
 }
+
+// Orders the proposals that have conditions. Short ones come first, or `refund(a, b) + b = a` would
+// be pruned in favour of `a + refund(b, c) = refund(b + a, c)`. No special case is shorter than its
+// law.
+fn brevity(law: Law) -> (Int, (Int, Int, Bool, Int)) { (law.right.symbol_count(), preference(law)) }
 
 // A law says `unless both fail` just if a trial fails, and it then has this many that don't.
 spec fn has_enough_successes<S: Subject>(law: Law, trials: Trials<S>, min_successes: Int) -> Bool {
@@ -238,7 +252,7 @@ spec fn has_considered_all_but(waiting: [Law]) -> Bool {
 }
 
 spec fn has_every_new_law(laws: [Law]) -> Bool {
-  every new_law(_, _, _, _, _) returned found {
+  every new_law(_, _, _, _, _, _, _) returned found {
     if found is some(law) { laws.has(law) }
   }
 }

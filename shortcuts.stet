@@ -9,13 +9,15 @@ import ./enumeration { Catalog, Id, Node }
 import ./expressions { Expression }
 import ./pruning { Rules }
 
-// Says whether the rules turn a node into the goal, by rewriting at most `effort` nodes.
+// Says whether the rules turn a node into the goal, by rewriting at most `effort` nodes. Rules
+// with conditions aren't used.
 internal fn leads_to(rules: Rules, catalog: Catalog, start: Node, goal: Id, effort: Size) -> Bool {
   var reached: List<Node> = [start], bindings = Map<Text, Id>()
   for at in 0..effort {
     node = copy (reached.get(at) else break)
     :call(name, arguments) = node else continue
     for rule in rules.for_function(name) {
+      if rule.condition is not none { continue }
       bindings.clear()
       if not bind_call(catalog, rule.pattern, name, arguments, edit bindings) { continue }
       rewritten = node_for(catalog, rule.replacement, bindings) else continue

@@ -51,3 +51,7 @@ test "a pattern has to match in full" {
   expect not follows("-(y) * -(z) = -(y)", ["x * x = x"])
   expect not follows("y + -(z) = y", ["x + 0 = x"]) and not follows("y + z = y", ["x + 0 = x"])
 }
+
+test "a rule with a condition isn't used" {
+  expect not follows("y + 0 = y", ["x + 0 = x if even(x)"])
+}

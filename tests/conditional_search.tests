@@ -9,7 +9,7 @@ fn conditional(found: Discovery) -> List<Text> {
 }
 
 test "laws with conditions are found, and leave the others as they were" {
-  functions = each("+ cap refund", "refund cap +")
+  functions = each("+ cap refund", "refund cap +", "cap refund +")
   found = billing_lab(functions, each("< <=", "<= <")).discover(Options { max_size: 5 })
   expect found.ending == :complete
   expect texts(found).has("cap(a, b) = a if a <= b")
@@ -20,6 +20,37 @@ test "laws with conditions are found, and leave the others as they were" {
   // The first doesn't need its condition, and the second holds under a wider one.
   expect not texts(found).has("a + b = b + a if a <= b")
   expect not texts(found).any(text => text.contains(" < "))
+}
+
+test "laws that follow from earlier ones are left out" {
+  // So `cap(a, b) + c = a + c if a <= b` isn't here, and nor is `cap(a, b) = b if b <= a`.
+  expect conditional(billing_lab().discover(Options { max_size: 5 })) == [
+    "cap(a, b) = a if a <= b",
+    "cap(a, b + c) = a if a <= b",
+    "refund(a, b) + b = a if b <= a",
+    "refund(a, refund(a, b)) = b if b <= a",
+    "a + refund(b, c) = refund(b + a, c) if c <= b",
+  ]
+}
+
+test "a condition has to be met as often as min_successes asks" {
+  lab = billing_lab("cap", "<")
+  plain = "cap(a, b) = cap(b, a)\ncap(a, a) = a"
+  expect "{lab.discover(Options { max_size: 3, min_successes: 50 })}"
+    == "{plain}\ncap(a, b) = a if a < b"
+  found = lab.discover(Options { max_size: 3, min_successes: 51 })
+  expect "{found}" == plain and found.ending == :complete
+}
+
+test "laws with conditions count towards max_laws" {
+  found = billing_lab("cap", "<").discover(Options { max_size: 3, min_successes: 50, max_laws: 2 })
+  expect texts(found) == ["cap(a, b) = cap(b, a)", "cap(a, a) = a"]
+  expect found.ending == :too_many_laws(3)
+}
+
+test "a condition that makes two variables the same has just one law" {
+  expect conditional(billing_lab("+ cap", "==").discover(Options { max_size: 5 }))
+    == ["a = b if a == b"]
 }
 
 test "the wider condition stays, even if it's written the other way round" {
