@@ -1,7 +1,7 @@
 // Checks the package's rules on small algebras whose functions are random tables. Nothing here uses
 // the package's own way of evaluating, matching or enumerating.
 
-import laws { Expression, Function, Lab, Law, Options, Signature, Subject, Type }
+import laws { Condition, Expression, Function, Lab, Law, Options, Signature, Subject, Type }
 import random
 
 // A value of the type named `sort`.
@@ -25,12 +25,29 @@ const functions: List<Function> = [
   Function { name: "h", takes: ["B", "A"], returns: "A" },
 ]
 
+const conditions: List<Condition> = [
+  Condition { name: "even", takes: ["A"] },
+  Condition { name: "<", takes: ["A", "A"] },
+  Condition { name: "owns", takes: ["B", "A"] },
+]
+
 Algebra is Subject {
   fn evaluate(self, name: Str, arguments: [Element]) -> Element? {
     function = functions.first_where(each => each.name == name) else panic("there's no {name}")
     if arguments.map(each => each.sort) != function.takes { panic("{name} was given a wrong type") }
     number = try @tables[name].get(arguments.map(each => each.number))
     Element { sort: function.returns, number }
+  }
+
+  // A condition's table has 1 for yes.
+  fn evaluate_condition(self, name: Str, arguments: [Element]) -> Bool? {
+    condition = conditions.first_where(each => each.name == name) else panic("there's no {name}")
+    if arguments.map(each => each.sort) != condition.takes {
+      panic("{name} was given a wrong type")
+    }
+
+    answer = try @tables[name].get(arguments.map(each => each.number))
+    answer == 1
   }
 
   fn is_same(self, a: Element, b: Element) -> Bool {
@@ -75,9 +92,9 @@ fn every_assignment(sizes: Map<Text, Int>) -> List<Assignment> {
 }
 
 // A lab whose trials are exactly these.
-fn lab_of(algebra: Algebra, trials: [Assignment]) -> Lab<Algebra> {
+fn lab_of(algebra: Algebra, trials: [Assignment], described: [Condition] = []) -> Lab<Algebra> {
   var values = trials.flat_map(trial => trial.values()).reversed()
-  signature = Signature(types, functions) catch e { panic("{e}") }
+  signature = Signature(types, functions, described) catch e { panic("{e}") }
   Lab(signature, algebra, _ => values.pop() else panic("too many values were drawn"), trials.size)
 }
 
@@ -337,5 +354,227 @@ test "the laws catch every change that an unpruned equation would" {
     }))
 
     expect lab_of(changed, trials).replay_all(kept).is_empty() == is_unbroken
+  }
+}
+
+// The rest are about laws with conditions.
+
+// Adds random conditions to the case's algebra. If `is_exhaustive`, the trials have every
+// combination.
+fn Case.conditional_setting(self, is_exhaustive: Bool = false) -> (Algebra, List<Assignment>) {
+  sizes = sizes_of(@a + 1, @b)
+  var rng = random.new(@seed)
+  var algebra = random_algebra(sizes, if @is_partial { 0.2 } else { 0.0 }, edit rng)
+  for condition in conditions {
+    edit answers = algebra.tables.get_or_insert(condition.name, Map())
+    for arguments in tuples(condition.takes.map(sort => sizes[sort])) {
+      if not (@is_partial and rng.chance(0.2)) { answers[arguments] = rng.below(2) }
+    }
+  }
+
+  all = every_assignment(sizes)
+  (algebra, if is_exhaustive { all } else { rng.sample(all, 8 * @trials) })
+}
+
+fn Case.conditional_options(self) -> Options {
+  Options {
+    max_size: 4,
+    max_condition_size: 3 + Int(@seed % 2),
+    max_laws: 100_000,
+    min_successes: 2,
+    pruning_effort: if @is_pruned { 1 } else { 0 },
+  }
+}
+
+fn meets(condition: Expression?, algebra: Algebra, values: Assignment) -> Bool {
+  some(:call(name, arguments)) = condition else return true
+  results = arguments.filter_map(argument => value_of(argument, algebra, values))
+  results.size == arguments.size and algebra.evaluate_condition(name, results) == true
+}
+
+fn variables_in(expression: Expression) -> List<Text> {
+  match expression {
+    :variable(name) => [name]
+    :call(_, arguments) => arguments.flat_map(variables_in)
+  }
+}
+
+// Says whether a law with a condition is one that a search may give, if no other law is in its way.
+fn is_eligible(law: Law, algebra: Algebra, trials: [Assignment]) -> Bool {
+  condition = law.condition else return false
+  met = trials.filter(values => meets(condition, algebra, values))
+  in_sides = variables_in(law.left) + variables_in(law.right)
+  not law.may_fail
+    and variables_in(condition).all(name => in_sides.has(name))
+    and met.size >= 2
+    and met.all(values => agrees(law, algebra, values))
+    and not trials.all(values => agrees(Law { ..law, may_fail: true }, algebra, values))
+}
+
+// Says whether every trial that meets the first condition meets the second.
+fn is_within(a: Expression?, b: Expression?, algebra: Algebra, trials: [Assignment]) -> Bool {
+  trials.all(values => not meets(a, algebra, values) or meets(b, algebra, values))
+}
+
+// Like `is_special_case`, but the replacement also has to give the condition, if `general` has one.
+fn is_conditional_case(law: Law, general: Law) -> Bool {
+  pattern = general.condition else return is_special_case(law, general)
+  target = law.condition else return false
+  is_special_case(
+    Law { ..law, left: :call("if", [law.left, target]), right: :call("if", [law.right, target]) },
+    Law {
+      ..general,
+      left: :call("if", [general.left, pattern]),
+      right: :call("if", [general.right, pattern]),
+    },
+  )
+}
+
+// If the sides differ in just one argument, returns the law that equates those, and so on inwards.
+fn inner_laws(law: Law) -> List<Law> {
+  (:call(name, lefts), :call(other, rights)) = (law.left, law.right) else return []
+  if name != other { return [] }
+  [at] = List.filled_by(lefts.size, n => n).filter(n => lefts[n] != rights[n]) else return []
+  function = functions.first_where(each => each.name == name) else panic("there's no {name}")
+  inner = Law { ..law, type_name: function.takes[at], left: lefts[at], right: rights[at] }
+  [inner] + inner_laws(inner)
+}
+
+test "each law with a condition needs it, has the evidence, and adds to the others" (case: Case) {
+  set_time_limit(120s)
+  (algebra, trials) = case.conditional_setting()
+  found = lab_of(algebra, trials, conditions).discover(case.conditional_options())
+  expect found.ending == :complete
+  expect found.laws.filter(law => law.condition is none)
+    == lab_of(algebra, trials).discover(case.conditional_options()).laws
+
+  expect found.laws.map(law => (law.left.symbol_count(), law.condition is not none)).is_sorted()
+  for at, law in found.laws {
+    condition = law.condition else continue
+    expect is_eligible(law, algebra, trials)
+    expect law.right.symbol_count() <= law.left.symbol_count() <= 4
+    expect condition.symbol_count() <= case.conditional_options().max_condition_size
+    for earlier in found.laws[..at] {
+      expect not is_conditional_case(law, earlier)
+      expect not (case.is_pruned
+        and inner_laws(law).any(inner => is_conditional_case(inner, earlier)))
+
+      // An equation is always written one way, so its conditions can be compared.
+      if is_special_case(law, earlier) and is_special_case(earlier, law) {
+        expect law.left == earlier.left and law.right == earlier.right
+        expect not is_within(condition, earlier.condition, algebra, trials)
+        expect not is_within(earlier.condition, condition, algebra, trials)
+      }
+    }
+  }
+}
+
+// Every call of a condition on variables.
+fn simple_conditions() -> List<Expression> {
+  conditions.flat_map(condition => {
+    names =
+      condition.takes.map(sort => every_expression(sort, 1).filter(each => each is :variable(_)))
+    tuples(names.map(each => each.size)).map(picks => {
+      Expression.call(condition.name, List.filled_by(picks.size, at => names[at][picks[at]]))
+    })
+  })
+}
+
+// The equations of a search with no pruning, on the trials that meet the condition.
+fn plain_search_under(condition: Expression, algebra: Algebra, trials: [Assignment]) -> List<Law> {
+  met = trials.filter(values => meets(condition, algebra, values))
+  var firsts = Map<List<Element?>, Expression>(), equations = List<Law>()
+  for size in 1..=3 {
+    for type_name in ["A", "B"] {
+      for left in every_expression(type_name, size) {
+        if left is :call(_, parts) and not Set.of(firsts.values()).has_all(Set.of(parts)) {
+          continue
+        }
+
+        right = firsts.get_or_insert(met.map(values => value_of(left, algebra, values)), left)
+        equations.push(Law { type_name, left, right, condition })
+      }
+    }
+  }
+
+  equations.filter(law => law.left != law.right and is_eligible(law, algebra, trials))
+}
+
+fn shape(condition: Expression) -> Expression {
+  var met = List<Text>()
+  in_order(condition, edit met)
+}
+
+test "with no pruning effort, a plain search's equations are found, under their widest conditions" (
+  case: Case,
+) {
+  set_time_limit(120s)
+  (algebra, trials) = case.conditional_setting(is_exhaustive: true)
+  options = Options { ..case.conditional_options(), max_size: 3, pruning_effort: 0 }
+  found = lab_of(algebra, trials, conditions).discover(options).laws
+
+  // One naming of a condition's variables is enough.
+  for _, namings in simple_conditions().group_by(shape) {
+    expect namings.any(condition => plain_search_under(condition, algebra, trials)
+      .all(equation => { found.any(law => is_special_case(equation, law)) }))
+  }
+
+  for law in found.filter(law => law.condition is not none) {
+    for other in simple_conditions() {
+      if is_within(law.condition, other, algebra, trials)
+          and is_eligible(Law { ..law, condition: other }, algebra, trials) {
+        expect is_within(other, law.condition, algebra, trials)
+      }
+    }
+  }
+}
+
+test "a search with conditions repeats, reads back, and keeps to its limits" (case: Case) {
+  set_time_limit(120s)
+  (algebra, trials) = case.conditional_setting()
+  lab = lab_of(algebra, trials, conditions)
+  options = Options { ..case.conditional_options(), max_size: 3 }
+  full = lab.discover(options)
+  expect full.laws.map(law => lab.parse("{law}")) == full.laws and lab.replay_all("{full}") == []
+  expect lab.discover(Options { ..options, budget: full.expressions_tried }) == full
+
+  budget = (full.expressions_tried - 1) * Int(case.budget else 255) / 255
+  limited = lab.discover(Options { ..options, budget })
+  :out_of_budget(size) = limited.ending else panic("it ended as {limited.ending}")
+  expect limited.expressions_tried == budget
+  expect limited.laws.filter(law => law.left.symbol_count() < size)
+    == full.laws.filter(law => law.left.symbol_count() < size)
+  expect limited.laws.all(law => law.condition is none or is_eligible(law, algebra, trials))
+
+  max_laws = full.laws.size / 2
+  next = full.laws.get(max_laws) else return
+  fewer = lab.discover(Options { ..options, max_laws })
+  expect fewer.laws == full.laws[..max_laws]
+    and fewer.ending == :too_many_laws(next.left.symbol_count())
+}
+
+test "a replay passes just if some trial meets the condition, and none of those breaks the law" (
+  case: Case,
+) {
+  set_time_limit(120s)
+  (algebra, trials) = case.conditional_setting()
+  (changed, _) = Case { ..case, seed: case.seed +% 1 }.conditional_setting()
+  lab = lab_of(changed, trials, conditions)
+  options = Options { ..case.conditional_options(), max_size: 3 }
+  for law in lab_of(algebra, trials, conditions).discover(options).laws {
+    if law.condition is none { continue }
+    met = trials.filter(values => meets(law.condition, changed, values))
+    first = met.first_where(values => not agrees(law, changed, values))
+    :broken(shown) = lab.replay(law) else {
+      expect not met.is_empty() and first is none
+      continue
+    }
+
+    expect shown.is_condition_unmet == met.is_empty()
+    if first is some(values) {
+      expect shown.values == Map.of(law.variables(), name => (name, values[name]))
+    } else {
+      expect met.is_empty() and shown.values.is_empty()
+    }
   }
 }
