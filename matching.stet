@@ -87,6 +87,8 @@ internal fn only_applies(signature: Signature, law: Law, earlier: [Law]) -> Bool
   function = signature.function(name) else panic("a proposal's functions are the signature's")
   for at, type_name in function.takes {
     inner = Law { ..law, type_name, left: lefts[at], right: rights[at] }
+
+    // allow(may-not-terminate): the inner law's sides are arguments of this one's.
     if not only_applies(signature, inner, earlier) { return false }
   }
 

@@ -64,7 +64,7 @@ internal fn propose<S: Subject>(
       type_name: candidate.type_name,
       left,
       right,
-      condition,
+      condition: copy condition,
     }))
   }
 
