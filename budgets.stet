@@ -21,3 +21,8 @@ internal fn Budget.spend(edit self, wanted: Size) -> Size {
   if affordable < wanted { @has_run_out = true }
   affordable
 }
+
+// It has the earlier budget's total, and has run out if that had.
+internal spec fn Budget.continues(self, earlier: Budget) -> Bool {
+  @total == earlier.total and (@has_run_out or not earlier.has_run_out)
+}

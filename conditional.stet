@@ -1,7 +1,7 @@
 // Proposes laws with conditions, by repeating the search on the trials that meet each condition.
 
 import ./budgets { Budget }
-import ./conditions { Conditions }
+import ./conditions { Conditions, is_called_for }
 import ./expressions { Expression, Law }
 import ./groups { Groups }
 import ./proposals { propose }
@@ -19,6 +19,8 @@ internal fn start_subsearches<S: Subject>(
   trials: Trials<S>,
   conditions: Conditions,
 ) -> List<Subsearch<S>> {
+  claim are_under(result, signature, conditions)
+
   conditions.distinct(signature, trials.values.size).map(((condition, trial_numbers)) => {
     Subsearch { condition, groups: Groups<S>.new(signature, trial_numbers) }
   })
@@ -36,17 +38,45 @@ internal fn propose_conditional<S: Subject>(
   options: Options,
   edit budget: Budget,
 ) -> Set<Law> {
+  proved require conditions.are_usable(signature, trials, options.min_successes)
+  proved require are_under(subsearches, signature, conditions)
+
+  claim are_under(subsearches, signature, conditions)
+  claim every proposal in result {
+    signature.fits(proposal) and is_warranted(proposal, trials, options.min_successes)
+  }
+
+  claim has_every_widening(result)
+  claim every renamed(_, _) returned narrow { narrow.condition is not none }
+  claim budget.continues(old budget)
+  claim budget.spent == old budget.spent + Groups.place.calls.size
+  claim before Trials.judge(_, law) { signature.fits(law) }
+  claim before Trials.agreeing(_, law) { signature.fits(law) }
+  claim before Trials.meeting(_, call) { signature.is_condition(call) }
+
   var proposals = Set<Law>()
   for edit subsearch in subsearches {
-    for narrow in propose(
-      edit subsearch.groups,
-      trials,
-      subsearch.condition,
-      size,
-      rules,
-      options,
-      edit budget,
-    ) {
+    invariant are_under(subsearches, signature, conditions)
+    invariant every proposal in proposals {
+      signature.fits(proposal) and is_warranted(proposal, trials, options.min_successes)
+    }
+
+    invariant has_every_widening(proposals)
+    invariant every renamed(_, _) returned narrow { narrow.condition is not none }
+    invariant budget.continues(old budget)
+    invariant budget.spent == old budget.spent + Groups.place.calls.size
+
+    narrow_proposals =
+      propose(edit subsearch.groups, trials, subsearch.condition, size, rules, options, edit budget)
+
+    for narrow in narrow_proposals {
+      invariant every proposal in proposals {
+        signature.fits(proposal) and is_warranted(proposal, trials, options.min_successes)
+      }
+
+      invariant has_every_widening(proposals)
+      invariant every renamed(_, _) returned other { other.condition is not none }
+
       if conditions.widened(trials, oriented(signature, narrow)) is some(wide) {
         proposals.add(wide)
       }
@@ -65,3 +95,28 @@ fn oriented(signature: Signature, law: Law) -> Law {
 }
 
 fn rank(law: Law) -> (Int, Text) { (law.left.depth(), "{law.left} = {law.right}") }
+
+// The law has a condition that it needs, and that this many trials meet.
+internal spec fn is_warranted<S: Subject>(law: Law, trials: Trials<S>, min_successes: Int) -> Bool {
+  opaque
+
+  law.condition is some(call)
+    and trials.times_met(call) >= min_successes
+    and is_called_for(law, trials)
+}
+
+internal spec fn are_under<S: Subject>(
+  subsearches: [Subsearch<S>],
+  signature: Signature,
+  conditions: Conditions,
+) -> Bool {
+  every subsearch in subsearches {
+    subsearch.groups.catalog.signature == signature and conditions.has(subsearch.condition)
+  }
+}
+
+spec fn has_every_widening(proposals: Set<Law>) -> Bool {
+  every Conditions.widened(_, _, _) returned found {
+    if found is some(proposal) { proposals.has(proposal) }
+  }
+}

@@ -2,6 +2,7 @@
 
 import bitset { BitSet }
 import ./budgets { Budget }
+import ./enumeration { Candidate, is_buildable }
 import ./expressions { Expression, Law }
 import ./groups { Groups }
 import ./renaming { with_first_names }
@@ -20,22 +21,57 @@ internal fn list_conditions<S: Subject>(
   options: Options,
   edit budget: Budget,
 ) -> Conditions {
+  claim result.are_usable(signature, trials, options.min_successes)
+  claim budget.continues(old budget)
+  claim budget.spent == old budget.spent + Groups.place.calls.size + try_condition.calls.size
+  claim before Trials.meeting(_, call) { signature.is_condition(call) }
+
   needed_successes = min(options.min_successes, trials.values.size)
   var arguments = Groups<S>.new(signature, trials.numbers()), found = List<(Expression, BitSet)>()
   for size in 1..options.max_condition_size + 1 {
+    invariant arguments.catalog.signature == signature
+    invariant budget.continues(old budget)
+    invariant budget.spent == old budget.spent + Groups.place.calls.size + try_condition.calls.size
+    invariant every entry in found { is_usable(entry.0, signature, trials, options.min_successes) }
+
     for condition in signature.conditions {
+      invariant budget.continues(old budget)
+      invariant budget.spent
+        == old budget.spent + Groups.place.calls.size + try_condition.calls.size
+      invariant every entry in found {
+        is_usable(entry.0, signature, trials, options.min_successes)
+      }
+
       lists = arguments.catalog.argument_lists(condition.takes, size - 1, budget.worth_listing())
-      for ids in lists[..budget.spend(lists.size)] {
+      spec tried = try_condition.calls.size
+      for at, ids in lists[..budget.spend(lists.size)] {
+        invariant try_condition.calls.size == tried + at
+        invariant every entry in found {
+          is_usable(entry.0, signature, trials, options.min_successes)
+        }
+
         call = arguments.catalog.expression(:call(condition.name, ids))
-        met = trials.meeting(call)
-        if met.count() >= options.min_successes { found.push((call, met)) }
+        if try_condition(call, trials, options.min_successes) is some(met) {
+          found.push((call, met))
+        }
       }
     }
 
     // A call's name and its other arguments take a symbol each.
     if signature.conditions.any(each => size + each.takes.size <= options.max_condition_size) {
       candidates = arguments.catalog.candidates(size, budget.worth_listing())
-      for candidate in candidates[..budget.spend(candidates.size)] {
+      spec before = arguments
+      spec placed = Groups.place.calls.size
+      for at, candidate in candidates[..budget.spend(candidates.size)] {
+        invariant arguments.catalog.signature == signature
+          and Groups.place.calls.size == placed + at
+        invariant every other: Candidate {
+          if other.symbol_count <= size {
+            is_buildable(signature, arguments.catalog.kept, other)
+              == is_buildable(signature, before.catalog.kept, other)
+          }
+        }
+
         _ = arguments.place(trials, candidate, needed_successes)
       }
     }
@@ -43,6 +79,16 @@ internal fn list_conditions<S: Subject>(
 
   found.sort_by_int(((_, met)) => -met.count())
   Conditions { met: Map.of_pairs(found) }
+}
+
+// Returns the trials that meet a condition, or none if there are too few.
+internal fn try_condition<S: Subject>(
+  call: Expression,
+  trials: Trials<S>,
+  min_successes: Int,
+) -> BitSet? {
+  met = trials.meeting(call)
+  if met.size >= min_successes { BitSet.of(met) } else { none }
 }
 
 // Returns the conditions to search under, with their trials. A search finds the same equations
@@ -53,6 +99,8 @@ internal fn Conditions.distinct(
   signature: Signature,
   trial_count: Size,
 ) -> List<(Expression, List<Size>)> {
+  claim every entry in result { @has(entry.0) }
+
   var shapes = Set<Expression>()
   var trial_sets = Set<List<u64>>()
   var chosen = List<(Expression, List<Size>)>()
@@ -76,9 +124,16 @@ internal fn Conditions.ensures(self, law: Law, other: Expression) -> Bool {
 // Puts a proposal's equation under the widest condition that includes the proposal's own, has no
 // variables but the sides', and makes it hold. Returns none if there isn't one, or none is needed.
 internal fn Conditions.widened<S: Subject>(self, trials: Trials<S>, proposal: Law) -> Law? {
+  claim if result is some(law) {
+    law.condition is some(call)
+      and @has(call)
+      and law == Law { ..proposal, condition: call }
+      and is_called_for(law, trials)
+  }
+
   equation = Law { ..proposal, condition: none }
   if trials.judge(Law { ..equation, may_fail: true }) is :passed { return none }
-  narrow = trials.meeting(try proposal.condition)
+  narrow = BitSet.of(trials.meeting(try proposal.condition))
   agreed = trials.agreeing(equation)
   variables = equation.variables()
   for call, met in @met {
@@ -90,4 +145,32 @@ internal fn Conditions.widened<S: Subject>(self, trials: Trials<S>, proposal: La
   }
 
   none
+}
+
+internal spec fn Conditions.has(self, call: Expression) -> Bool { @met.has(call) }
+
+internal spec fn Conditions.are_usable<S: Subject>(
+  self,
+  signature: Signature,
+  trials: Trials<S>,
+  min_successes: Int,
+) -> Bool {
+  every call, _ in @met { is_usable(call, signature, trials, min_successes) }
+}
+
+spec fn is_usable<S: Subject>(
+  call: Expression,
+  signature: Signature,
+  trials: Trials<S>,
+  min_successes: Int,
+) -> Bool {
+  signature.is_condition(call) and trials.times_met(call) >= min_successes
+}
+
+// The equation is broken without the law's condition, even if both sides may fail, and the
+// condition has no variables but the sides'.
+internal spec fn is_called_for<S: Subject>(law: Law, trials: Trials<S>) -> Bool {
+  not trials.holds(Law { ..law, condition: none, may_fail: true }) and every name: Text {
+    if law.mentions(name) { law.left.mentions(name) or law.right.mentions(name) }
+  }
 }

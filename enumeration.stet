@@ -75,6 +75,14 @@ internal fn Catalog.expression(self, node: Node) -> Expression {
     if has_type(@signature, @kept, node, type_name) { @signature.has_type(result, type_name) }
   }
 
+  claim every condition in @signature.conditions {
+    if node is :call(name, ids)
+        and name == condition.name
+        and have_types(@kept, ids, condition.takes) {
+      @signature.is_condition(result)
+    }
+  }
+
   match node {
     :variable(name) => :variable(name)
     // allow(may-not-terminate): each argument has fewer symbols than the node that holds it.

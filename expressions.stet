@@ -44,6 +44,8 @@ pub fn Law.variables(self) -> List<Text> {
 }
 
 internal fn Expression.variables(self) -> List<Text> {
+  claim every name: Text { result.has(name) == @mentions(name) }
+
   var names = List<Text>()
   @collect_variables(edit names)
   names

@@ -211,6 +211,8 @@ fn Groups.outcome(self, trials: Trials<S>, node: Node, trial: Int) -> S.Value? {
 
 // Everything of up to this size that can be built from the kept expressions has been tried.
 internal spec fn Groups.has_finished(self, size: Int) -> Bool {
+  opaque
+
   every candidate: Candidate {
     if candidate.symbol_count <= size
         and is_buildable(@catalog.signature, @catalog.kept, candidate) {

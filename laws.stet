@@ -78,6 +78,11 @@ pub fn Lab.replay(self, law: Law) -> Verdict<S.Value> fails LawError {
   claim if succeeds and result is :broken(shown) { @trials.is_broken_by(law, shown) }
   claim if succeeds and result is :broken(shown) { @trials.reproduces(shown) }
 
+  // A law with a condition never passes for want of evidence.
+  claim if succeeds and result is :passed and law.condition is some(condition) {
+    @trials.bear_out(law, condition)
+  }
+
   reading.check_law(@signature, law)
   @trials.judge(law)
 }
@@ -109,7 +114,13 @@ pub fn Lab.replay_all(self, text: Str) -> List<Counterexample<S.Value>> fails La
   }
 
   var counterexamples = List<Counterexample<S.Value>>()
-  for law in reading.parse_laws(@signature, text) {
+  parsed = reading.parse_laws(@signature, text)
+  for at, law in parsed {
+    invariant counterexamples.is_empty() == every each in parsed[..at] { @trials.holds(each) }
+    invariant every shown in counterexamples {
+      @trials.is_broken_by(shown.law, shown) and @trials.reproduces(shown)
+    }
+
     if @replay(law) is :broken(shown) { counterexamples.push(shown) }
   }
 

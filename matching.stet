@@ -16,6 +16,12 @@ internal fn substitute(pattern: Expression, bindings: Bindings) -> Expression {
     }
   }
 
+  claim every signature: Signature {
+    if keeps_types(signature, bindings) and signature.is_condition(pattern) {
+      signature.is_condition(result)
+    }
+  }
+
   match pattern {
     :variable(name) => bindings.get(name) else pattern
     :call(name, arguments) => :call(name, arguments.map(argument => substitute(argument, bindings)))

@@ -23,10 +23,18 @@ internal fn propose<S: Subject>(
 ) -> Set<Law> {
   spec signature = old groups.catalog.signature
 
+  proved require if condition is some(call) { groups.catalog.signature.is_condition(call) }
+
   claim groups.catalog.signature == signature
-  claim every proposal in result { signature.fits(proposal) }
+  claim every proposal in result {
+    signature.fits(proposal) and (proposal.condition is none) == (condition is none)
+  }
+
+  claim every renamed(_, _) returned proposal { result.has(proposal) }
+  claim budget.continues(old budget)
+  claim budget.spent == old budget.spent + Groups.place.calls.size
   claim if (old groups).has_finished(size - 1) {
-    groups.has_finished(if budget.has_run_out { size - 1 } else { size })
+    groups.has_finished(size - 1) and (budget.has_run_out or groups.has_finished(size))
   }
 
   // A side can't fail on a trial that meets its law's condition.
@@ -50,7 +58,12 @@ internal fn propose<S: Subject>(
     }
 
     invariant groups.catalog.signature == signature
-    invariant every proposal in proposals { signature.fits(proposal) }
+    invariant every proposal in proposals {
+      signature.fits(proposal) and (proposal.condition is none) == (condition is none)
+    }
+
+    invariant every renamed(_, _) returned proposal { proposals.has(proposal) }
+    invariant Groups.place.calls.size == at
 
     :same_as(id) = groups.place(trials, candidate, needed_successes) else continue
     duplicates.push((candidate.node, id))

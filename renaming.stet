@@ -7,6 +7,7 @@ import ./signatures { Signature }
 // Renames variables so that each type's are met in the signature's order: x, then y, then z.
 internal fn renamed(signature: Signature, law: Law) -> Law {
   claim if signature.fits(law) { signature.fits(result) }
+  claim (result.condition is none) == (law.condition is none)
 
   names = law.variables()
   Law {
@@ -23,6 +24,12 @@ internal fn with_first_names(
   names: [Text],
   expression: Expression,
 ) -> Expression {
+  claim every type_name: Text {
+    if signature.has_type(expression, type_name) { signature.has_type(result, type_name) }
+  }
+
+  claim if signature.is_condition(expression) { signature.is_condition(result) }
+
   var unused = copy signature.variables, new_names = Map<Text, Expression>()
   for name in names {
     invariant every other in unused { signature.variables.has(other) }

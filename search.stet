@@ -1,8 +1,8 @@
 // The search for laws: enumerate, group, prune and confirm, a size at a time.
 
 import ./budgets { Budget }
-import ./conditional { propose_conditional, start_subsearches }
-import ./conditions { Conditions, list_conditions }
+import ./conditional { are_under, is_warranted, propose_conditional, start_subsearches }
+import ./conditions { Conditions, list_conditions, try_condition }
 import ./expressions { Law }
 import ./groups { Groups }
 import ./matching {
@@ -69,18 +69,20 @@ internal fn discover<S: Subject>(
 
   claim every law in result.laws { trials.holds(law) }
   claim every law in result.laws { signature.fits(law) }
-  claim every law in result.laws { has_enough_successes(law, trials, options.min_successes) }
+  claim every law in result.laws { has_evidence(law, trials, options.min_successes) }
   claim has_no_instances(result.laws)
 
   // Only what's well typed is run. `Groups.place` requires the same.
   claim before Trials.judge(_, law) { signature.fits(law) }
+  claim before Trials.agreeing(_, law) { signature.fits(law) }
+  claim before Trials.meeting(_, call) { signature.is_condition(call) }
   claim before Trials.successes(_, side) {
     any type_name: Text { signature.has_type(side, type_name) }
   }
 
   claim result.expressions_tried <= options.budget
   claim if result.ending is :out_of_budget(_) { result.expressions_tried == options.budget }
-  claim Groups.place.calls.size == result.expressions_tried
+  claim Groups.place.calls.size + try_condition.calls.size == result.expressions_tried
 
   // It tried everything in the sizes that it says it finished.
   claim groups.catalog.signature == signature
@@ -111,11 +113,18 @@ internal fn discover<S: Subject>(
   var subsearches = start_subsearches(signature, trials, conditions)
   for size in 1..options.max_size + 1 {
     invariant groups.has_finished(size - 1)
+    invariant are_under(subsearches, signature, conditions)
+    invariant budget.total == options.budget
+    invariant budget.spent == Groups.place.calls.size + try_condition.calls.size
+    invariant has_no_instances(laws)
+    invariant every law in laws { has_evidence(law, trials, options.min_successes) }
     invariant has_considered_all_but([]) and has_every_new_law(laws)
     invariant groups.catalog.signature == signature
-    invariant every law in laws { signature.fits(law) }
+    invariant every law in laws { signature.fits(law) and trials.holds(law) }
 
     plain = propose(edit groups, trials, none, size, rules, options, edit budget)
+    prove groups.has_finished(size - 1)
+    prove budget.has_run_out or groups.has_finished(size)
     conditional = propose_conditional(
       edit subsearches,
       signature,
@@ -127,9 +136,16 @@ internal fn discover<S: Subject>(
       edit budget,
     )
     preferred = plain.keys().sorted_by(preference) + conditional.keys().sorted_by(brevity)
+    prove every proposal in preferred {
+      signature.fits(proposal)
+        and (proposal.condition is none or is_warranted(proposal, trials, options.min_successes))
+    }
+
     for at, proposal in preferred {
+      invariant has_no_instances(laws)
+      invariant every law in laws { has_evidence(law, trials, options.min_successes) }
       invariant has_considered_all_but(preferred[at..]) and has_every_new_law(laws)
-      invariant every law in laws { signature.fits(law) }
+      invariant every law in laws { signature.fits(law) and trials.holds(law) }
 
       law = new_law(proposal, laws, rules, trials, options, signature, conditions) else continue
       if laws.size == options.max_laws {
@@ -158,7 +174,13 @@ fn new_law<S: Subject>(
   signature: Signature,
   conditions: Conditions,
 ) -> Law? {
-  claim if result is some(law) { has_enough_successes(law, trials, options.min_successes) }
+  claim if result is some(law) {
+    if proposal.condition is none {
+      has_enough_successes(law, trials, options.min_successes)
+    } else {
+      law == proposal
+    }
+  }
 
   // A proposal that has the evidence is only left out if pruning says so.
   claim if is_supported(proposal, trials, options.min_successes) and result is none {
@@ -167,7 +189,11 @@ fn new_law<S: Subject>(
       or only_applies(law: proposal) returned true
   }
 
-  claim if result is some(law) { law.left == proposal.left and law.right == proposal.right }
+  claim if result is some(law) {
+    law.left == proposal.left
+      and law.right == proposal.right
+      and law.condition == proposal.condition
+  }
 
   effort = options.pruning_effort
   if laws.any(earlier => is_instance(proposal, earlier)) { return none }
@@ -205,6 +231,14 @@ fn preference(law: Law) -> (Int, Int, Bool, Int) {
 // law.
 fn brevity(law: Law) -> (Int, (Int, Int, Bool, Int)) { (law.right.symbol_count(), preference(law)) }
 
+spec fn has_evidence<S: Subject>(law: Law, trials: Trials<S>, min_successes: Int) -> Bool {
+  if law.condition is none {
+    has_enough_successes(law, trials, min_successes)
+  } else {
+    is_warranted(law, trials, min_successes)
+  }
+}
+
 // A law says `unless both fail` just if a trial fails, and it then has this many that don't.
 spec fn has_enough_successes<S: Subject>(law: Law, trials: Trials<S>, min_successes: Int) -> Bool {
   successes = trials.success_count(law.left)
@@ -215,8 +249,10 @@ spec fn has_enough_successes<S: Subject>(law: Law, trials: Trials<S>, min_succes
   }
 }
 
-// The sides agree on every trial, and succeed on them all or on at least this many.
+// The sides agree on every trial, and succeed on them all or on at least this many. A proposal with
+// a condition just has to hold, since its trials were counted before it was made.
 spec fn is_supported<S: Subject>(proposal: Law, trials: Trials<S>, min_successes: Int) -> Bool {
+  if proposal.condition is not none { return trials.holds(proposal) }
   successes = trials.success_count(proposal.left)
   trials.holds(Law { ..proposal, may_fail: true })
     and (successes == trials.values.size or successes >= min_successes)
@@ -245,10 +281,14 @@ internal spec fn has_no_typed_instances(signature: Signature, laws: [Law]) -> Bo
 }
 
 // Each proposal that has been made was given to `new_law`, unless it's one of those still waiting.
+// One with a condition is made when it's widened.
 spec fn has_considered_all_but(waiting: [Law]) -> Bool {
-  not any renamed(_, _) returned proposal {
-    not (waiting.has(proposal) or new_law(proposal: proposal) called)
-  }
+  not (any renamed(_, _) returned proposal {
+    proposal.condition is none and not (waiting.has(proposal) or new_law(proposal: proposal) called)
+  })
+    and not (any Conditions.widened(_, _, _) returned found {
+      found is some(proposal) and not (waiting.has(proposal) or new_law(proposal: proposal) called)
+    })
 }
 
 spec fn has_every_new_law(laws: [Law]) -> Bool {

@@ -127,6 +127,8 @@ internal fn Signature.condition(self, name: Str) -> read Condition? {
 // Both sides of the law are well typed, and have the type that it names. If it has a condition,
 // that's well typed too, and the sides may not fail.
 internal spec fn Signature.fits(self, law: Law) -> Bool {
+  opaque
+
   @has_type(law.left, law.type_name)
     and @has_type(law.right, law.type_name)
     and if law.condition is some(call) { @is_condition(call) and not law.may_fail } else { true }

@@ -110,14 +110,13 @@ fn Trials.meets(self, condition: Expression, trial: Int) -> Bool {
   @subject.evaluate_condition(name, values) == true
 }
 
-internal fn Trials.meeting(self, condition: Expression) -> BitSet {
-  claim every trial: Int {
-    result.has(trial) == (0 <= trial < @values.size and @is_met_on(condition, trial))
-  }
+// Returns the trials that meet a condition.
+internal fn Trials.meeting(self, condition: Expression) -> List<Size> {
+  claim result.size == @times_met(condition)
 
-  var met = BitSet.new()
+  var met = List<Size>()
   for trial in 0..@values.size {
-    if @meets(condition, trial) { met.add(trial) }
+    if @meets(condition, trial) { met.push(trial) }
   }
 
   met
@@ -148,10 +147,18 @@ internal fn Trials.successes(self, expression: Expression) -> Int {
 
 internal fn Trials.judge(self, law: Law) -> Verdict<S.Value> {
   claim (result is :passed) == @holds(law)
-  claim if result is :broken(shown) { @is_broken_by(law, shown) and @reproduces(shown) }
+
+  // A law that has a condition and may fail fits no signature, so it's never judged.
+  claim if result is :broken(shown) and (law.condition is none or not law.may_fail) {
+    @is_broken_by(law, shown) and @reproduces(shown)
+  }
 
   var has_succeeded = false
   for trial in 0..@values.size {
+    invariant has_succeeded
+      or law.may_fail
+      or every earlier in 0..trial { not @applies(law, earlier) }
+
     if law.condition is some(condition) and not @meets(condition, trial) { continue }
     match (@outcome(law.left, trial), @outcome(law.right, trial)) {
       (some(left), some(right)) if @subject.is_same(left, right) => has_succeeded = true
@@ -176,6 +183,10 @@ fn Trials.counterexample(self, law: Law, trial: Int) -> Counterexample<S.Value> 
   right = @outcome(law.right, trial)
   proof @ignores_other_variables(law.left, values, @values[trial])
   proof @ignores_other_variables(law.right, values, @values[trial])
+  if law.condition is some(condition) {
+    proof @answer_ignores_other_variables(condition, values, @values[trial])
+  }
+
   Counterexample { law, values, left, right }
 }
 
@@ -216,8 +227,12 @@ spec fn Trials.is_met_by(self, condition: Expression, values: Map<Text, S.Value>
   @subject.evaluate_condition(name, outcomes.filter_map(outcome => outcome)) == true
 }
 
-internal spec fn Trials.is_met_on(self, condition: Expression, trial: Int) -> Bool {
+spec fn Trials.is_met_on(self, condition: Expression, trial: Int) -> Bool {
   @is_met_by(condition, @values.get(trial) else Map())
+}
+
+internal spec fn Trials.times_met(self, condition: Expression) -> Int {
+  range_list(0, @values.size).count(trial => @is_met_on(condition, trial))
 }
 
 // The law has no condition, or the trial meets it.
@@ -244,13 +259,29 @@ spec fn Trials.ever_succeeds(self, law: Law) -> Bool {
 }
 
 internal spec fn Trials.holds(self, law: Law) -> Bool {
+  opaque
+
   @ever_succeeds(law)
     and every trial in 0..@values.size { not @applies(law, trial) or @agrees(law, trial) }
+}
+
+// Some trial meets the condition, and on each that does, both sides succeed and are the same.
+internal spec fn Trials.bear_out(self, law: Law, condition: Expression) -> Bool {
+  (any trial in 0..@values.size { @is_met_on(condition, trial) })
+    and every trial in 0..@values.size {
+      if @is_met_on(condition, trial) {
+        @meaning(law.left, trial) is some(left)
+          and @meaning(law.right, trial) is some(right)
+          and @subject.is_same(left, right)
+      }
+    }
 }
 
 // The counterexample comes from a trial that breaks the law, or rightly says that none met its
 // condition, and then blames no values.
 internal spec fn Trials.is_broken_by(self, law: Law, shown: Counterexample<S.Value>) -> Bool {
+  opaque
+
   if shown.is_condition_unmet {
     return shown.law == law
       and shown.values.is_empty()
@@ -278,6 +309,8 @@ spec fn Trials.shows(self, law: Law, trial: Int, shown: Counterexample<S.Value>)
 // Someone who works both sides out from just the values that are shown gets the results that are
 // shown, and finds that the values meet the law's condition.
 internal spec fn Trials.reproduces(self, shown: Counterexample<S.Value>) -> Bool {
+  opaque
+
   if shown.is_condition_unmet { return true }
   if shown.law.condition is some(call) and not @is_met_by(call, shown.values) { return false }
   identical(shown.left, @value_of(shown.law.left, shown.values))
@@ -297,6 +330,32 @@ proof fn Trials.ignores_other_variables(
   claim identical(@value_of(expression, a), @value_of(expression, b))
 
   if expression is :call(_, arguments) {
+    prove every argument in arguments {
+      identical(@value_of(argument, a), @value_of(argument, b))
+    } by {
+      @ignores_other_variables(argument, a, b)
+    }
+
+    prove identical(
+      arguments.map(argument => @value_of(argument, a)),
+      arguments.map(argument => @value_of(argument, b)),
+    )
+  }
+}
+
+proof fn Trials.answer_ignores_other_variables(
+  self,
+  condition: Expression,
+  a: Map<Text, S.Value>,
+  b: Map<Text, S.Value>,
+) {
+  require every name: Text {
+    if condition.mentions(name) { identical(a.get(name), b.get(name)) }
+  }
+
+  claim @is_met_by(condition, a) == @is_met_by(condition, b)
+
+  if condition is :call(_, arguments) {
     prove every argument in arguments {
       identical(@value_of(argument, a), @value_of(argument, b))
     } by {

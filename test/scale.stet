@@ -17,7 +17,10 @@ Integers is Subject {
     }
   }
 
-  fn evaluate_condition(self, _name: Str, arguments: [Int]) -> Bool? { arguments[0] < arguments[1] }
+  fn evaluate_condition(self, _name: Str, arguments: [Int]) -> Bool? {
+    arguments is [x, y] and x < y
+  }
+
   fn is_same(self, a: Int, b: Int) -> Bool { a == b }
   fn fingerprint(self, value: Int) -> u64 { u64.wrap(value) }
 }
