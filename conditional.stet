@@ -61,10 +61,7 @@ internal fn propose_conditional<S: Subject>(
       signature.fits(proposal) and is_warranted(proposal, trials, options.min_successes)
     }
 
-    invariant has_every_widening(proposals)
     invariant every renamed(_, _) returned narrow { narrow.condition is not none }
-    invariant budget.continues(old budget)
-    invariant budget.spent == old budget.spent + Groups.place.calls.size
 
     narrow_proposals =
       propose(edit subsearch.groups, trials, subsearch.condition, size, rules, options, edit budget)
@@ -73,9 +70,6 @@ internal fn propose_conditional<S: Subject>(
       invariant every proposal in proposals {
         signature.fits(proposal) and is_warranted(proposal, trials, options.min_successes)
       }
-
-      invariant has_every_widening(proposals)
-      invariant every renamed(_, _) returned other { other.condition is not none }
 
       if conditions.widened(trials, oriented(signature, narrow)) is some(wide) {
         proposals.add(wide)

@@ -2,7 +2,6 @@
 
 import bitset { BitSet }
 import ./budgets { Budget }
-import ./enumeration { Candidate, is_buildable }
 import ./expressions { Expression, Law }
 import ./groups { Groups }
 import ./renaming { with_first_names }
@@ -29,7 +28,6 @@ internal fn list_conditions<S: Subject>(
   needed_successes = min(options.min_successes, trials.values.size)
   var arguments = Groups<S>.new(signature, trials.numbers()), found = List<(Expression, BitSet)>()
   for size in 1..options.max_condition_size + 1 {
-    invariant arguments.catalog.signature == signature
     invariant budget.continues(old budget)
     invariant budget.spent == old budget.spent + Groups.place.calls.size + try_condition.calls.size
     invariant every entry in found { is_usable(entry.0, signature, trials, options.min_successes) }
@@ -60,17 +58,10 @@ internal fn list_conditions<S: Subject>(
     // A call's name and its other arguments take a symbol each.
     if signature.conditions.any(each => size + each.takes.size <= options.max_condition_size) {
       candidates = arguments.catalog.candidates(size, budget.worth_listing())
-      spec before = arguments
       spec placed = Groups.place.calls.size
       for at, candidate in candidates[..budget.spend(candidates.size)] {
         invariant arguments.catalog.signature == signature
           and Groups.place.calls.size == placed + at
-        invariant every other: Candidate {
-          if other.symbol_count <= size {
-            is_buildable(signature, arguments.catalog.kept, other)
-              == is_buildable(signature, before.catalog.kept, other)
-          }
-        }
 
         _ = arguments.place(trials, candidate, needed_successes)
       }

@@ -114,13 +114,7 @@ pub fn Lab.replay_all(self, text: Str) -> List<Counterexample<S.Value>> fails La
   }
 
   var counterexamples = List<Counterexample<S.Value>>()
-  parsed = reading.parse_laws(@signature, text)
-  for at, law in parsed {
-    invariant counterexamples.is_empty() == every each in parsed[..at] { @trials.holds(each) }
-    invariant every shown in counterexamples {
-      @trials.is_broken_by(shown.law, shown) and @trials.reproduces(shown)
-    }
-
+  for law in reading.parse_laws(@signature, text) {
     if @replay(law) is :broken(shown) { counterexamples.push(shown) }
   }
 

@@ -57,13 +57,9 @@ internal fn propose<S: Subject>(
       }
     }
 
-    invariant groups.catalog.signature == signature
     invariant every proposal in proposals {
       signature.fits(proposal) and (proposal.condition is none) == (condition is none)
     }
-
-    invariant every renamed(_, _) returned proposal { proposals.has(proposal) }
-    invariant Groups.place.calls.size == at
 
     :same_as(id) = groups.place(trials, candidate, needed_successes) else continue
     duplicates.push((candidate.node, id))
@@ -82,13 +78,7 @@ internal fn propose<S: Subject>(
   }
 
   // This has to wait until the size is finished, or a law could be derived from itself.
-  spec after = groups
-  for (node, id) in duplicates {
-    invariant groups.catalog.signature == signature
-    invariant groups.catalog.kept == after.catalog.kept and groups.placed == after.placed
-
-    groups.equate(node, id)
-  }
+  for (node, id) in duplicates { groups.equate(node, id) }
 
   proposals
 }

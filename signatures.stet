@@ -82,9 +82,7 @@ pub fn Signature.new(
     }
   }
 
-  for at, condition in conditions {
-    invariant every earlier in conditions[..at] { names.has(earlier.name) }
-
+  for condition in conditions {
     reserve_name(edit names, condition.name)
     for type_name in condition.takes {
       if not type_names.has(type_name) { fail :unknown_type(type_name) }

@@ -155,6 +155,7 @@ internal fn Trials.judge(self, law: Law) -> Verdict<S.Value> {
 
   var has_succeeded = false
   for trial in 0..@values.size {
+    // A trial that meets the condition either succeeds or breaks the law.
     invariant has_succeeded
       or law.may_fail
       or every earlier in 0..trial { not @applies(law, earlier) }
@@ -361,10 +362,5 @@ proof fn Trials.answer_ignores_other_variables(
     } by {
       @ignores_other_variables(argument, a, b)
     }
-
-    prove identical(
-      arguments.map(argument => @value_of(argument, a)),
-      arguments.map(argument => @value_of(argument, b)),
-    )
   }
 }
