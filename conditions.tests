@@ -1,3 +1,4 @@
+import ./reading { parse_law }
 import ./signatures { Condition, Function, Type }
 
 // Numbers from 0 to 2, where `less` fails on 0.
@@ -11,6 +12,10 @@ Counting is Subject {
   fn evaluate_condition(self, name: Str, arguments: [Int]) -> Bool? {
     match (name, arguments) {
       ("<", [x, y]) => x < y
+      (">", [x, y]) => x > y
+      ("<=", [x, y]) => x <= y
+      ("both_low", [x, y]) => x == y and x < 2
+      ("both_high", [x, y]) => x == y and x > 0
       ("odd", [x]) => x % 2 == 1
       else => panic("{name} can't take {arguments}")
     }
@@ -19,19 +24,35 @@ Counting is Subject {
   fn is_same(self, a: Int, b: Int) -> Bool { a == b }
 }
 
-// Lists conditions on the nine combinations of x and y, with how many meet each.
-fn listed(max_condition_size: Int, min_successes: Int, edit budget: Budget) -> List<Text> {
-  signature = Signature(
+// Describes the conditions that are named, with spaces between them.
+fn signature_with(names: Str) -> Signature {
+  Signature(
     [Type { name: "Int", variables: ["x", "y"] }],
     [Function { name: "less", takes: ["Int"], returns: "Int" }],
-    [Condition { name: "<", takes: ["Int", "Int"] }, Condition { name: "odd", takes: ["Int"] }],
+    names.words().map(name => Condition {
+      name,
+      takes: List.filled(if name == "odd" { 1 } else { 2 }, Text("Int")),
+    }),
   )
+}
 
+// The nine combinations of x and y.
+fn trials_for(signature: Signature) -> Trials<Counting> {
   var values = List.filled_by(9, n => [n / 3, n % 3]).flat_map(trial => trial)
-  trials = Trials(signature, Counting {}, _ => values.pop() else panic("too many"), 9)
+  Trials(signature, Counting {}, _ => values.pop() else panic("too many"), 9)
+}
+
+// Lists conditions, with how many trials meet each.
+fn listed(max_condition_size: Int, min_successes: Int, edit budget: Budget) -> List<Text> {
+  signature = signature_with("< odd")
   options = Options { max_condition_size, min_successes }
-  list_conditions(signature, trials, options, edit budget).met
+  list_conditions(signature, trials_for(signature), options, edit budget).met
     .map((call, met) => "{call}: {met.count()}")
+}
+
+fn conditions_of(signature: Signature) -> Conditions {
+  var budget = Budget(1000)
+  list_conditions(signature, trials_for(signature), Options { min_successes: 1 }, edit budget)
 }
 
 test "the widest conditions come first, and then the shortest" {
@@ -53,4 +74,29 @@ test "each call and each argument is paid for" {
 test "listing stops when the budget runs out" {
   var budget = Budget(3)
   expect listed(100, 1, edit budget) == ["odd(x): 3"] and budget.has_run_out
+}
+
+test "a search isn't repeated for other names or the same trials, or made under what's always met" {
+  signature = signature_with("< > <=")
+  expect conditions_of(signature).distinct(signature, 9).map(((call, _)) => "{call}")
+    == ["x <= y", "x < y"]
+}
+
+test "a condition ensures just those that are met on all its trials" {
+  signature = signature_with("< <=")
+  (own, other, expected) = each(
+    ("x < y", "x <= y", true),
+    ("x < y", "x < y", true),
+    ("x <= y", "x < y", false),
+    ("x <= y", "y <= x", false),
+  )
+
+  call = parse_law(signature, "x = y if {other}").condition else panic("it has one")
+  expect conditions_of(signature).ensures(parse_law(signature, "x = y if {own}"), call) == expected
+}
+
+test "widening a condition loses none of its trials" {
+  signature = signature_with("both_low both_high")
+  law = parse_law(signature, each("x = y if both_low(x, y)", "x = y if both_high(x, y)"))
+  expect conditions_of(signature).widened(trials_for(signature), law) == law
 }

@@ -83,6 +83,18 @@ test "the budget pays for conditions, and for each expression that's tried under
   }
 }
 
+test "an expression that fails where its condition is met isn't built on" {
+  // Under `a <= b`, only `refund(a, a)` and `refund(b, a)` are kept at size 3.
+  // Each is an argument of 6 calls of size 5.
+  lab = billing_lab("refund", "<=")
+  cost = [3, 5].map(max_size => {
+    lab.discover(Options { max_size }).expressions_tried
+      - lab.discover(Options { max_size, max_condition_size: 0 }).expressions_tried
+  })
+
+  expect cost[1] - cost[0] == 2 * 6
+}
+
 // Its trials pair each list of up to three 0s and 1s with each n from 0 to 3.
 fn take_lab() -> Lab<Numbers> {
   signature = Signature(
