@@ -51,6 +51,8 @@
 - A search that passes both its budget and `max_laws` in one size ends as `:too_many_laws`.
 - Expressions that only agree by chance are still treated as the same, even if no law says so. That can
   hide a true law, and so can a returned law that only holds by chance.
+- Expressions that agree wherever a condition is met are treated as the same under it, even if no law
+  can say so because the condition has another variable. That can hide a true law too.
 - A function is left out without notice if no variable or function gives one of the types that it takes.
 - An expression that fails too often is left out without notice, and so is everything built from it.
   If there are fewer trials than `min_successes`, it has to succeed on them all.
