@@ -1,12 +1,9 @@
 # Notes
 
 ## Open questions about the spec
-- **When do two laws have "the same equation"?** It's taken to be when their sides are the same, either
-  way round, once the variables are renamed. Equations that only other laws make the same, such as
-  `cap(a, b) = a` and `cap(b, a) = a`, are left to pruning.
-- **With a pruning effort of 0, must laws that apply an earlier one inside a larger expression be
-  given?** It's taken that they may be, and most aren't. As with no condition, only the first of the
-  expressions that behave alike is built on.
+- **Is a law that's only broken by failing on every trial simplified?** It's taken that it isn't. It says
+  `unless both fail`, so no one trial breaks it, and there's nothing to start from. It's shown with the
+  first trial's own values, and no simpler ones are asked for.
 
 ## Rules that must always hold
 1. Every law that I'm given passes every trial of the run that found it.
@@ -24,6 +21,8 @@
 8. Every law that I'm given fits my signature, so I can replay it.
 9. A law with a condition never passes for want of evidence. It passes only if some trial meets the
    condition, and the law holds on every trial that does.
+10. Simplifying never changes whether a law passes, or which laws a search gives.
+11. A replay tries at most 1,000 changes for each law, even if my simpler values go round in a circle.
 
 ## Other rules that a user would notice
 - Laws come in order of their larger side, which is on the left. Within a size, those with more
@@ -35,9 +34,14 @@
 - An equation isn't given under two conditions if one is met on all the trials that the other is. The
   wider one stays. Of two that are met on the same trials, the shorter stays, or else the one that
   was described first.
+- Two laws have the same equation if their sides are the same, either way round, once the variables are
+  renamed. Equations that only other laws make the same, such as `cap(a, b) = a` and `cap(b, a) = a`, are
+  left to pruning.
 - Unless the pruning effort is 0, no law with a condition merely applies an earlier law inside a larger
-  expression.
-- A replay runs neither side of a law on a trial that doesn't meet its condition.
+  expression. Even at 0 most of those aren't given, since only the first of the expressions that behave
+  alike is built on.
+- A replay runs neither side of a law on values that don't meet its condition, whether they're a trial's
+  or simpler ones.
 - The comparison is a test for sameness, and not an order.
 - One success is enough for a replay of a law that says `unless both fail`, and one trial that meets
   a law's condition is enough too, though a search asks for `min_successes`.
@@ -56,7 +60,14 @@
 - A function is left out without notice if no variable or function gives one of the types that it takes.
 - An expression that fails too often is left out without notice, and so is everything built from it.
   If there are fewer trials than `min_successes`, it has to succeed on them all.
-- A counterexample is the first trial that breaks the law, and isn't shrunk.
+- A counterexample starts as the first trial that breaks the law. If I supply simpler values, a replay
+  goes through its variables in the order that it lists them, and each one's simpler values in my order.
+  It keeps the first change that still breaks the law and starts again, until none can be kept or 1,000
+  have been tried.
+- A change isn't kept if the law's condition is no longer met, or if both sides fail and the law allows
+  that. It still counts as tried, and so does one that repeats an earlier change or changes nothing.
+- A change is kept even if it breaks the law in another way, as when a side now fails.
+- A search never asks for simpler values, and nor does the replay of a law that passes.
 - A name can't be empty, `=` or `#`, begin with a byte order mark, or have a space, a comma or a
   parenthesis. Any other is allowed, even `if`. A condition can't share a name with a function or a
   variable.
