@@ -36,7 +36,7 @@ test "groups agree with running every expression on every trial" {
   for size in 1..=7 {
     for candidate in groups.catalog.candidates(size, 100_000) {
       expression = groups.catalog.expression(candidate.node)
-      behaviour = List.filled_by(trial_count, trial => trials.outcome(expression, trial))
+      behaviour = trials.values.map(values => trials.outcome(expression, values))
       placement = groups.place(trials, candidate, needed)
       if behaviour.count(outcome => outcome is not none) < needed {
         expect placement == :fails_too_often

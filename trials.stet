@@ -36,6 +36,9 @@ internal type Trials<S: Subject> {
   internal readonly values: List<Map<Text, S.Value>>,
 } where values.size >= 1
 
+// What one value for each variable tells us about a law.
+internal type Evidence = supports | says_nothing | breaks
+
 pub type Verdict<Value> = passed | broken(Counterexample<Value>)
 
 // Values of a law's variables that break it, and what each side gave, which is none if it failed.
@@ -87,27 +90,27 @@ internal fn Trials.new(
 internal fn Trials.numbers(self) -> List<Size> { List.filled_by(@values.size, trial => trial) }
 
 // Returns none if any call in the expression fails.
-internal fn Trials.outcome(self, expression: Expression, trial: Int) -> S.Value? {
-  claim identical(result, @meaning(expression, trial))
+internal fn Trials.outcome(self, expression: Expression, values: Map<Text, S.Value>) -> S.Value? {
+  claim identical(result, @value_of(expression, values))
 
   match expression {
-    :variable(name) => @values[trial][name]
+    :variable(name) => values[name]
     :call(name, arguments) => {
-      var values = List<S.Value>()
-      for argument in arguments { values.push(try @outcome(argument, trial)) }
-      @subject.evaluate(name, values)
+      var given = List<S.Value>()
+      for argument in arguments { given.push(try @outcome(argument, values)) }
+      @subject.evaluate(name, given)
     }
   }
 }
 
 // A condition isn't met if it fails, or one of its arguments does.
-fn Trials.meets(self, condition: Expression, trial: Int) -> Bool {
-  claim result == @is_met_on(condition, trial)
+fn Trials.meets(self, condition: Expression, values: Map<Text, S.Value>) -> Bool {
+  claim result == @is_met_by(condition, values)
 
   :call(name, arguments) = condition else panic("a condition is a call")
-  var values = List<S.Value>()
-  for argument in arguments { values.push(@outcome(argument, trial) else return false) }
-  @subject.evaluate_condition(name, values) == true
+  var given = List<S.Value>()
+  for argument in arguments { given.push(@outcome(argument, values) else return false) }
+  @subject.evaluate_condition(name, given) == true
 }
 
 // Returns the trials that meet a condition.
@@ -116,7 +119,7 @@ internal fn Trials.meeting(self, condition: Expression) -> List<Size> {
 
   var met = List<Size>()
   for trial in 0..@values.size {
-    if @meets(condition, trial) { met.push(trial) }
+    if @meets(condition, @values[trial]) { met.push(trial) }
   }
 
   met
@@ -126,8 +129,8 @@ internal fn Trials.meeting(self, condition: Expression) -> List<Size> {
 internal fn Trials.agreeing(self, law: Law) -> BitSet {
   var agreed = BitSet.new()
   for trial in 0..@values.size {
-    left = @outcome(law.left, trial) else continue
-    right = @outcome(law.right, trial) else continue
+    left = @outcome(law.left, @values[trial]) else continue
+    right = @outcome(law.right, @values[trial]) else continue
     if @subject.is_same(left, right) { agreed.add(trial) }
   }
 
@@ -139,10 +142,20 @@ internal fn Trials.successes(self, expression: Expression) -> Int {
 
   var count = 0
   for trial in 0..@values.size {
-    if @outcome(expression, trial) is not none { count += 1 }
+    if @outcome(expression, @values[trial]) is not none { count += 1 }
   }
 
   count
+}
+
+// Runs neither side unless the values meet the law's condition.
+internal fn Trials.evidence(self, law: Law, values: Map<Text, S.Value>) -> Evidence {
+  if law.condition is some(condition) and not @meets(condition, values) { return :says_nothing }
+  match (@outcome(law.left, values), @outcome(law.right, values)) {
+    (some(left), some(right)) if @subject.is_same(left, right) => :supports
+    (none, none) if law.may_fail => :says_nothing
+    else => :breaks
+  }
 }
 
 internal fn Trials.judge(self, law: Law) -> Verdict<S.Value> {
@@ -160,32 +173,35 @@ internal fn Trials.judge(self, law: Law) -> Verdict<S.Value> {
       or law.may_fail
       or every earlier in 0..trial { not @applies(law, earlier) }
 
-    if law.condition is some(condition) and not @meets(condition, trial) { continue }
-    match (@outcome(law.left, trial), @outcome(law.right, trial)) {
-      (some(left), some(right)) if @subject.is_same(left, right) => has_succeeded = true
-      (none, none) if law.may_fail => {}
-      else => return :broken(@counterexample(law, trial))
+    match @evidence(law, @values[trial]) {
+      :supports => has_succeeded = true
+      :says_nothing => {}
+      :breaks => return :broken(@counterexample(law, @values[trial]))
     }
   }
 
   // Code that has begun to fail on everything mustn't pass, and nor must a law that was never
   // tried.
   if has_succeeded { return :passed }
-  if law.condition is none { return :broken(@counterexample(law, 0)) }
+  if law.condition is none { return :broken(@counterexample(law, @values[0])) }
   :broken(Counterexample { law, values: Map(), left: none, right: none, is_condition_unmet: true })
 }
 
-fn Trials.counterexample(self, law: Law, trial: Int) -> Counterexample<S.Value> {
-  claim @shows(law, trial, result)
-  claim if @applies(law, trial) { @reproduces(result) }
+internal fn Trials.counterexample(
+  self,
+  law: Law,
+  given: Map<Text, S.Value>,
+) -> Counterexample<S.Value> {
+  claim @shows(law, given, result)
+  claim if @applies_to(law, given) { @reproduces(result) }
 
-  values = values_named(law.variables(), @values[trial])
-  left = @outcome(law.left, trial)
-  right = @outcome(law.right, trial)
-  proof @ignores_other_variables(law.left, values, @values[trial])
-  proof @ignores_other_variables(law.right, values, @values[trial])
+  values = values_named(law.variables(), given)
+  left = @outcome(law.left, given)
+  right = @outcome(law.right, given)
+  proof @ignores_other_variables(law.left, values, given)
+  proof @ignores_other_variables(law.right, values, given)
   if law.condition is some(condition) {
-    proof @answer_ignores_other_variables(condition, values, @values[trial])
+    proof @answer_ignores_other_variables(condition, values, given)
   }
 
   Counterexample { law, values, left, right }
@@ -236,9 +252,13 @@ internal spec fn Trials.times_met(self, condition: Expression) -> Int {
   range_list(0, @values.size).count(trial => @is_met_on(condition, trial))
 }
 
-// The law has no condition, or the trial meets it.
+// The law has no condition, or the values meet it.
+spec fn Trials.applies_to(self, law: Law, values: Map<Text, S.Value>) -> Bool {
+  if law.condition is some(condition) { @is_met_by(condition, values) } else { true }
+}
+
 spec fn Trials.applies(self, law: Law, trial: Int) -> Bool {
-  if law.condition is some(condition) { @is_met_on(condition, trial) } else { true }
+  @applies_to(law, @values.get(trial) else Map())
 }
 
 spec fn Trials.agrees(self, law: Law, trial: Int) -> Bool {
@@ -293,18 +313,23 @@ internal spec fn Trials.is_broken_by(self, law: Law, shown: Counterexample<S.Val
 
   any trial in 0..@values.size {
     @applies(law, trial)
-      and @shows(law, trial, shown)
+      and @shows(law, @values[trial], shown)
       and (not @agrees(law, trial) or not @ever_succeeds(law))
   }
 }
 
-spec fn Trials.shows(self, law: Law, trial: Int, shown: Counterexample<S.Value>) -> Bool {
+spec fn Trials.shows(
+  self,
+  law: Law,
+  values: Map<Text, S.Value>,
+  shown: Counterexample<S.Value>,
+) -> Bool {
   shown.law == law
     and not shown.is_condition_unmet
-    and identical(shown.left, @meaning(law.left, trial))
-    and identical(shown.right, @meaning(law.right, trial))
+    and identical(shown.left, @value_of(law.left, values))
+    and identical(shown.right, @value_of(law.right, values))
     and every name: Text { shown.values.has(name) == law.mentions(name) }
-    and every name, value in shown.values { identical(@values.get(trial)?.get(name), some(value)) }
+    and every name, value in shown.values { identical(values.get(name), some(value)) }
 }
 
 // Someone who works both sides out from just the values that are shown gets the results that are
