@@ -8,6 +8,7 @@ import ./groups { Groups }
 import ./reading
 import ./search
 import ./signatures
+import ./simplifying
 import ./trials
 
 pub type Type = signatures.Type
@@ -69,8 +70,9 @@ pub fn Lab.parse(self, text: Str) -> Law fails LawError {
   reading.parse_law(@signature, text)
 }
 
-// Tries a law on every trial, and shows the first that breaks it. Fails if the law doesn't fit the
-// signature, as when one of its functions has been removed.
+// Tries a law on every trial, and shows the first that breaks it, simplified if the subject lists
+// `simpler_values`. Fails if the law doesn't fit the signature, as when one of its functions has
+// been removed.
 pub fn Lab.replay(self, law: Law) -> Verdict<S.Value> fails LawError {
   claim succeeds == @signature.fits(law)
   claim before trials.Trials.judge(_, run) { @signature.fits(run) }
@@ -84,7 +86,8 @@ pub fn Lab.replay(self, law: Law) -> Verdict<S.Value> fails LawError {
   }
 
   reading.check_law(@signature, law)
-  @trials.judge(law)
+  :broken(first) = @trials.judge(law) else return :passed
+  :broken(simplifying.simplified(@signature, @trials, first))
 }
 
 // Replays the law on each line, and returns a counterexample for each one that's broken. Skips

@@ -25,6 +25,10 @@ pub trait Subject: Owned {
   // An optional hash, which speeds up a search that meets many different values. Values that count
   // as the same must have the same fingerprint, or some laws will be missed.
   fingerprint(self, _value: Self.Value) -> u64 uses nothing { 0 }
+
+  // Lists simpler values of the type that has this name, best first. It's optional, and lets a
+  // replay show a simpler counterexample than the one that was generated.
+  simpler_values(self, _type_name: Str, _value: Self.Value) -> List<Self.Value> uses nothing { [] }
 }
 
 // With no trials, every law would pass.
@@ -52,12 +56,15 @@ pub data Counterexample<Value> {
   is_condition_unmet: Bool = false,
 }
 
+internal fn Counterexample.has_always_failed(self) -> Bool {
+  @law.may_fail and @left is none and @right is none
+}
+
 pub Counterexample<Value: Shown> is Shown {
   fn text(self) -> Text {
     if @is_condition_unmet { return "{@law} is broken, since no trial met its condition" }
     values = @values.map((name, value) => "{name} = {value}").join(", ")
-    is_allowed = @law.may_fail and @left is none and @right is none
-    cause = match (is_allowed, @values.is_empty()) {
+    cause = match (@has_always_failed(), @values.is_empty()) {
       (false, false) => " when {values}"
       (false, true) => ""
       (true, false) => " by failing on every trial, as when {values}"
