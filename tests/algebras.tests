@@ -8,7 +8,10 @@ import random
 data Element { sort: Text, number: Int }
 
 // Each function's results, by its arguments. It fails for those that are missing.
-data Algebra { tables: Map<Text, Map<List<Int>, Int>> }
+data Algebra {
+  tables: Map<Text, Map<List<Int>, Int>>,
+  simpler: Map<Element, List<Element>> = Map(),
+}
 
 type Assignment = Map<Text, Element>
 
@@ -53,6 +56,11 @@ Algebra is Subject {
   fn is_same(self, a: Element, b: Element) -> Bool {
     if a.sort != b.sort { panic("values of different types were compared") }
     a.number == b.number
+  }
+
+  fn simpler_values(self, type_name: Str, value: Element) -> List<Element> {
+    if value.sort != type_name { panic("a value was simplified as another type") }
+    @simpler.get(value) else []
   }
 }
 
@@ -357,7 +365,7 @@ test "the laws catch every change that an unpruned equation would" {
   }
 }
 
-// The rest are about laws with conditions.
+// These are about laws with conditions.
 
 // Adds random conditions to the case's algebra. If `is_exhaustive`, the trials have every
 // combination.
@@ -577,4 +585,78 @@ test "a replay passes just if some trial meets the condition, and none of those 
       expect met.is_empty() and shown.values.is_empty()
     }
   }
+}
+
+// The rest are about simplifying.
+
+// Gives each value up to two simpler ones. Unless they may go round in circles, they're smaller.
+fn with_simpler_values(take algebra: Algebra, case: Case, has_circles: Bool) -> Algebra {
+  var rng = random.new(case.seed), simpler = Map<Element, List<Element>>()
+  for sort, size in sizes_of(case.a + 1, case.b) {
+    for number in 0..size {
+      choices =
+        List.filled_by(if has_circles { size } else { number }, n => Element { sort, number: n })
+      simpler[Element { sort, number }] = rng.sample(choices, rng.below(3))
+    }
+  }
+
+  Algebra { ..algebra, simpler }
+}
+
+fn is_broken_on(law: Law, algebra: Algebra, values: Assignment) -> Bool {
+  meets(law.condition, algebra, values) and not agrees(law, algebra, values)
+}
+
+// Lists every change that could be made, and keeps the first that breaks the law, if it's in reach.
+fn plainly_simplified(law: Law, algebra: Algebra, start: Assignment) -> Assignment {
+  var values = start, left = 1000
+  loop {
+    changes = law.variables().flat_map(name => algebra.simpler[values[name]].map(simpler => {
+      Map.of(law.variables(), other => (other, if other == name { simpler } else { values[other] }))
+    }))
+
+    at = changes.first_items(left).find_where(change => is_broken_on(law, algebra, change))
+      else return values
+
+    values = changes[at]
+    left -= at + 1
+  }
+}
+
+test "a replay simplifies as a plain version does, and breaks the same laws" (
+  case: Case,
+  has_circles: Bool,
+) {
+  set_time_limit(120s)
+  (algebra, trials) = case.conditional_setting()
+  (changed, _) = Case { ..case, seed: case.seed +% 1 }.conditional_setting()
+  simplifying = with_simpler_values(changed, case, has_circles)
+  options = Options { ..case.conditional_options(), max_size: 3 }
+  var rng = random.new(case.seed)
+  kept = rng.sample(lab_of(algebra, trials, conditions).discover(options).laws, 6)
+  text = kept.map(law => "{law}").join("\n")
+
+  firsts = lab_of(changed, trials, conditions).replay_all(text)
+  simplest = lab_of(simplifying, trials, conditions).replay_all(text)
+  expect simplest.map(shown => shown.law) == firsts.map(first => first.law)
+  for at, shown in simplest {
+    law = shown.law
+    if not trials.any(values => is_broken_on(law, changed, values)) {
+      expect shown == firsts[at]
+      continue
+    }
+
+    expect shown.values == plainly_simplified(law, simplifying, firsts[at].values)
+    expect shown.values.keys() == law.variables() and is_broken_on(law, changed, shown.values)
+    expect shown.left == value_of(law.left, changed, shown.values)
+    expect shown.right == value_of(law.right, changed, shown.values)
+  }
+}
+
+test "simpler values change nothing in a search" (case: Case) {
+  set_time_limit(120s)
+  (algebra, trials) = case.conditional_setting()
+  options = Options { ..case.conditional_options(), max_size: 3 }
+  expect lab_of(with_simpler_values(algebra, case, true), trials, conditions).discover(options)
+    == lab_of(algebra, trials, conditions).discover(options)
 }

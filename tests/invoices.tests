@@ -1,7 +1,7 @@
 // An invoicing library with two bugs, for the tests of simplifying. `total` only adds up five
 // lines, and `refund` fails on equal amounts.
 
-import laws { Function, Lab, Signature, Subject, Type }
+import laws { Condition, Function, Lab, Signature, Subject, Type }
 
 // Rates and amounts are both numbers, so only a type's name tells them apart.
 pub type Value = number(Int) | invoice(List<Int>)
@@ -21,15 +21,24 @@ pub type Way = usual | one_less | zero_or_one_less | itself | panics
 // Supplies no way to simplify.
 pub data Invoices {}
 
-pub data SimplerInvoices { way: Way = :usual }
+pub data SimplerInvoices { way: Way = :usual, panics_on_overdraft: Bool = false }
 
 pub Invoices is Subject {
   fn evaluate(self, name: Str, arguments: [Value]) -> Value? { call(name, arguments) }
+  fn evaluate_condition(self, name: Str, arguments: [Value]) -> Bool? { answer(name, arguments) }
   fn is_same(self, a: Value, b: Value) -> Bool { a == b }
 }
 
 pub SimplerInvoices is Subject {
-  fn evaluate(self, name: Str, arguments: [Value]) -> Value? { call(name, arguments) }
+  fn evaluate(self, name: Str, arguments: [Value]) -> Value? {
+    if @panics_on_overdraft and name == "refund" and answer("<", arguments) {
+      panic("a refund was too large")
+    }
+
+    call(name, arguments)
+  }
+
+  fn evaluate_condition(self, name: Str, arguments: [Value]) -> Bool? { answer(name, arguments) }
   fn is_same(self, a: Value, b: Value) -> Bool { a == b }
 
   fn simpler_values(self, type_name: Str, value: Value) -> List<Value> {
@@ -54,6 +63,11 @@ fn call(name: Str, arguments: [Value]) -> Value? {
     ("total", [:invoice(lines)]) => :number(lines.first_items(5).sum())
     else => panic("{name} can't take {arguments}")
   }
+}
+
+fn answer(name: Str, arguments: [Value]) -> Bool {
+  ("<", [:number(a), :number(b)]) = (name, arguments) else panic("{name} can't take {arguments}")
+  a < b
 }
 
 fn simpler_amounts(amount: Int, way: Way) -> List<Int> {
@@ -98,6 +112,7 @@ pub fn invoice_lab<S: Subject of Value>(take subject: S, trials: [Trial]) -> Lab
       Function { name: "add_line", takes: ["Amount", "Invoice"], returns: "Invoice" },
       Function { name: "total", takes: ["Invoice"], returns: "Amount" },
     ],
+    [Condition { name: "<", takes: amounts }],
   ) catch e {
     panic("{e}")
   }

@@ -70,3 +70,37 @@ test "neither a search nor a law that passes asks for simpler values" {
   expect found == invoice_lab(Invoices {}, pairs).discover(options)
   expect not found.laws.is_empty() and lab.replay_all("{found}") == []
 }
+
+test "simpler values still meet the condition, and no side is run on those that don't" {
+  lab = invoice_lab(SimplerInvoices { panics_on_overdraft: true }, [Trial { a: 80, b: 70 }])
+  expect lab.replay_all("refund(a, b) = a if b < a").map(shown => "{shown}") == [
+    "refund(a, b) = a if b < a is broken when a = 2, b = 1: the left gives 1, and the right gives 2",
+  ]
+}
+
+test "a variable that's only in the condition is simplified too" {
+  expect complaints("a = zero if a < b", [Trial { a: 70, b: 80 }])
+    == ["when a = 1, b = 2: the left gives 1, and the right gives 0"]
+}
+
+test "a change counts even if it doesn't meet the condition" {
+  expect complaints("a = limit if zero < a", [Trial { a: 5000 }], :zero_or_one_less)
+    == ["when a = 4500: the left gives 4500, and the right gives 100"]
+}
+
+test "a change on which both sides fail is only kept if the law doesn't allow that" {
+  equation = "refund(a + a, a) = refund(a, zero) + a"
+  expect complaints("{equation}\n{equation} unless both fail", [Trial { a: 80 }]) == [
+    "when a = 0: the left fails, and the right fails",
+    "when a = 1: the left gives 1, and the right gives 2",
+  ]
+}
+
+test "a law that no one trial breaks isn't simplified" {
+  expect complaints("refund(a, a) = refund(b, b) unless both fail", pairs, :panics)
+    == ["by failing on every trial, as when a = 3, b = 9: the left fails, and the right fails"]
+
+  lab = invoice_lab(SimplerInvoices { way: :panics }, pairs)
+  expect lab.replay_all("a = b if a < a").map(shown => "{shown}")
+    == ["a = b if a < a is broken, since no trial met its condition"]
+}
