@@ -16,13 +16,12 @@ internal fn simplified<S: Subject>(
   // These laws are broken by the trials as a whole, and not by any values.
   if first.is_condition_unmet or first.has_always_failed() { return first }
 
-  var shown = first, tried = 0
+  var values = first.values, tried = 0
   while tried < max_changes {
-    values = first_kept_change(signature, trials, shown.law, shown.values, edit tried) else break
-    shown = trials.counterexample(shown.law, values)
+    values = first_kept_change(signature, trials, first.law, values, edit tried) else break
   }
 
-  shown
+  if tried == 0 { first } else { trials.counterexample(first.law, values) }
 }
 
 // Returns the values with the first change that still breaks the law. Returns none if there's no
