@@ -77,8 +77,12 @@ pub fn Lab.replay(self, law: Law) -> Verdict<S.Value> fails LawError {
   claim succeeds == @signature.fits(law)
   claim before trials.Trials.judge(_, run) { @signature.fits(run) }
   claim if succeeds { (result is :passed) == @trials.holds(law) }
-  claim if succeeds and result is :broken(shown) { @trials.is_broken_by(law, shown) }
-  claim if succeeds and result is :broken(shown) { @trials.reproduces(shown) }
+  claim if succeeds and result is :broken(shown) { @trials.justifies(law, shown) }
+
+  // With no way to simplify, the values are a trial's own.
+  claim if succeeds and result is :broken(shown) and @trials.has_no_simpler_values() {
+    @trials.is_broken_by(law, shown)
+  }
 
   // A law with a condition never passes for want of evidence.
   claim if succeeds and result is :passed and law.condition is some(condition) {
@@ -111,9 +115,11 @@ pub fn Lab.replay_all(self, text: Str) -> List<Counterexample<S.Value>> fails La
   }
 
   claim if succeeds {
-    every shown in result {
-      @trials.is_broken_by(shown.law, shown) and @trials.reproduces(shown)
-    }
+    every shown in result { @trials.justifies(shown.law, shown) }
+  }
+
+  claim if succeeds and @trials.has_no_simpler_values() {
+    every shown in result { @trials.is_broken_by(shown.law, shown) }
   }
 
   var counterexamples = List<Counterexample<S.Value>>()

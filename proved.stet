@@ -4,14 +4,16 @@
 import ./laws {
   Counterexample, Discovery, Lab, Law, Options, Signature, Subject, TrialCount, Verdict,
 }
+import ./simplifying
 
-// The proofs hold whatever is in these tables, so they cover functions that fail, and comparisons
-// that aren't symmetric or transitive.
+// The proofs hold whatever is in these tables, so they cover functions that fail, comparisons that
+// aren't symmetric or transitive, and simpler values that go round in a circle.
 pub data Tabulated {
   results: Map<Text, Map<List<Int>, Int>>,
   answers: Map<Text, Map<List<Int>, Bool>>,
   same: Set<(Int, Int)>,
   fingerprints: Map<Int, u64>,
+  simpler: Map<Text, Map<Int, List<Int>>>,
 }
 
 pub Tabulated is Subject {
@@ -25,9 +27,17 @@ pub Tabulated is Subject {
 
   fn is_same(self, a: Int, b: Int) -> Bool { @same.has((a, b)) }
   fn fingerprint(self, value: Int) -> u64 { @fingerprints.get(value) else 0 }
+
+  fn simpler_values(self, type_name: Str, value: Int) -> List<Int> {
+    @simpler.get(type_name)?.get(value) else []
+  }
 }
 
-pub fn discover(lab: Lab<Tabulated>, options: Options) -> Discovery { lab.discover(options) }
+pub fn discover(lab: Lab<Tabulated>, options: Options) -> Discovery {
+  claim Tabulated.simpler_values never called
+
+  lab.discover(options)
+}
 
 // Whatever a search finds, the same lab accepts and passes.
 pub fn replays_its_laws(lab: Lab<Tabulated>, options: Options) -> Bool {
@@ -40,9 +50,16 @@ pub fn replays_its_laws(lab: Lab<Tabulated>, options: Options) -> Bool {
   true
 }
 
-pub fn replay(lab: Lab<Tabulated>, law: Law) -> Verdict<Int> { lab.replay(law) }
+pub fn replay(lab: Lab<Tabulated>, law: Law) -> Verdict<Int> {
+  claim simplifying.try_change.calls.size <= 1000
+  claim if succeeds and result is :passed { Tabulated.simpler_values never called }
+
+  lab.replay(law)
+}
 
 pub fn replay_all(lab: Lab<Tabulated>, text: Str) -> List<Counterexample<Int>> {
+  claim if succeeds { simplifying.try_change.calls.size <= 1000 * result.size }
+
   lab.replay_all(text)
 }
 

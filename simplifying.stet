@@ -13,11 +13,19 @@ internal fn simplified<S: Subject>(
   trials: Trials<S>,
   take first: Counterexample<S.Value>,
 ) -> Counterexample<S.Value> {
+  claim if trials.justifies(first.law, first) { trials.justifies(first.law, result) }
+  claim if trials.has_no_simpler_values() { identical(result, first) }
+
   // These laws are broken by the trials as a whole, and not by any values.
   if first.is_condition_unmet or first.has_always_failed() { return first }
 
   var values = first.values, tried = 0
   while tried < max_changes {
+    invariant try_change.calls.size == tried <= max_changes
+    invariant tried == 0 or not trials.has_no_simpler_values()
+    invariant if trials.justifies(first.law, first) { trials.is_broken_on(first.law, values) }
+    decreases max_changes - tried
+
     values = first_kept_change(signature, trials, first.law, values, edit tried) else break
   }
 
@@ -33,16 +41,36 @@ fn first_kept_change<S: Subject>(
   values: Map<Text, S.Value>,
   edit tried: Int,
 ) -> Map<Text, S.Value>? {
+  require tried < max_changes
+  claim if result is some(changed) { trials.is_broken_on(law, changed) and tried > old tried }
+  claim if trials.has_no_simpler_values() { tried == old tried }
+  claim tried <= max_changes
+
   for name, value in values {
+    invariant tried == old tried + try_change.calls.size
+
     variable = signature.variable(name) else panic("the law fits the signature")
     for simpler in trials.subject.simpler_values(variable.type_name, value) {
-      var changed = copy values
-      changed[name] = simpler
+      invariant tried == old tried + try_change.calls.size
+
       tried += 1
-      if trials.evidence(law, changed) == :breaks { return changed }
+      if try_change(trials, law, values, name, simpler) is some(changed) { return changed }
       if tried == max_changes { return none }
     }
   }
 
   none
+}
+
+// Returns the values with one of them replaced, if they then break the law.
+fn try_change<S: Subject>(
+  trials: Trials<S>,
+  law: Law,
+  values: Map<Text, S.Value>,
+  name: Str,
+  take simpler: S.Value,
+) -> Map<Text, S.Value>? {
+  var changed = copy values
+  changed[name] = simpler
+  if trials.evidence(law, changed) == :breaks { changed } else { none }
 }

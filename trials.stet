@@ -157,6 +157,12 @@ internal fn Trials.successes(self, expression: Expression) -> Int {
 
 // Runs neither side unless the values meet the law's condition.
 internal fn Trials.evidence(self, law: Law, values: Map<Text, S.Value>) -> Evidence {
+  claim (result == :breaks) == @is_broken_on(law, values)
+  claim (result == :supports)
+    == (@applies_to(law, values)
+      and @agrees_on(law, values)
+      and @value_of(law.left, values) is not none)
+
   if law.condition is some(condition) and not @meets(condition, values) { return :says_nothing }
   match (@outcome(law.left, values), @outcome(law.right, values)) {
     (some(left), some(right)) if @subject.is_same(left, right) => :supports
@@ -170,7 +176,7 @@ internal fn Trials.judge(self, law: Law) -> Verdict<S.Value> {
 
   // A law that has a condition and may fail fits no signature, so it's never judged.
   claim if result is :broken(shown) and (law.condition is none or not law.may_fail) {
-    @is_broken_by(law, shown) and @reproduces(shown)
+    @is_broken_by(law, shown) and @justifies(law, shown)
   }
 
   var has_succeeded = false
@@ -201,6 +207,7 @@ internal fn Trials.counterexample(
 ) -> Counterexample<S.Value> {
   claim @shows(law, given, result)
   claim if @applies_to(law, given) { @reproduces(result) }
+  claim if @is_broken_on(law, given) { @is_refuted_by(law, result) }
 
   values = values_named(law.variables(), given)
   left = @outcome(law.left, given)
@@ -269,11 +276,19 @@ spec fn Trials.applies(self, law: Law, trial: Int) -> Bool {
 }
 
 spec fn Trials.agrees(self, law: Law, trial: Int) -> Bool {
-  match (@meaning(law.left, trial), @meaning(law.right, trial)) {
+  @agrees_on(law, @values.get(trial) else Map())
+}
+
+spec fn Trials.agrees_on(self, law: Law, values: Map<Text, S.Value>) -> Bool {
+  match (@value_of(law.left, values), @value_of(law.right, values)) {
     (some(left), some(right)) => @subject.is_same(left, right)
     (none, none) => law.may_fail
     else => false
   }
+}
+
+internal spec fn Trials.is_broken_on(self, law: Law, values: Map<Text, S.Value>) -> Bool {
+  @applies_to(law, values) and not @agrees_on(law, values)
 }
 
 internal spec fn Trials.success_count(self, expression: Expression) -> Int {
@@ -303,6 +318,31 @@ internal spec fn Trials.bear_out(self, law: Law, condition: Expression) -> Bool 
           and @subject.is_same(left, right)
       }
     }
+}
+
+// The counterexample shows the results that its values give. Those values break the law, unless it
+// rightly says that the law failed on every trial, or that none met its condition.
+internal spec fn Trials.justifies(self, law: Law, shown: Counterexample<S.Value>) -> Bool {
+  blames_no_values =
+    shown.is_condition_unmet or (law.may_fail and shown.left is none and shown.right is none)
+
+  shown.law == law
+    and @reproduces(shown)
+    and if blames_no_values { @is_broken_by(law, shown) } else { @is_refuted_by(law, shown) }
+}
+
+// There's a value for each of the law's variables and no others, and those values break it.
+internal spec fn Trials.is_refuted_by(self, law: Law, shown: Counterexample<S.Value>) -> Bool {
+  opaque
+
+  @is_broken_on(law, shown.values)
+    and every name: Text { shown.values.has(name) == law.mentions(name) }
+}
+
+internal spec fn Trials.has_no_simpler_values(self) -> Bool {
+  every type_name: Text {
+    every value: S.Value { @subject.simpler_values(type_name, value).is_empty() }
+  }
 }
 
 // The counterexample comes from a trial that breaks the law, or rightly says that none met its
