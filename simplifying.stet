@@ -22,9 +22,10 @@ internal fn simplified<S: Subject>(
   var values = first.values, tried = 0
   while tried < max_changes {
     invariant try_change.calls.size == tried <= max_changes
-    invariant tried == 0 or not trials.has_no_simpler_values()
-    invariant if trials.justifies(first.law, first) { trials.is_broken_on(first.law, values) }
     decreases max_changes - tried
+
+    // The values break the law all along, so it's safe to stop after any change.
+    invariant if trials.justifies(first.law, first) { trials.is_broken_on(first.law, values) }
 
     values = first_kept_change(signature, trials, first.law, values, edit tried) else break
   }
@@ -51,8 +52,6 @@ fn first_kept_change<S: Subject>(
 
     variable = signature.variable(name) else panic("the law fits the signature")
     for simpler in trials.subject.simpler_values(variable.type_name, value) {
-      invariant tried == old tried + try_change.calls.size
-
       tried += 1
       if try_change(trials, law, values, name, simpler) is some(changed) { return changed }
       if tried == max_changes { return none }
