@@ -47,3 +47,50 @@ README.md or NOTES.md allows each of these, but they could hurt a user. Each was
 - Size: up to 15 functions, `max_size` 100, conditions of 7 symbols, 10,000 trials, and a pruning effort of
   10,000. The slowest search took 12 s and 1.3 GB, for `++` at `max_size` 100. A kept text of 100,000
   laws took 2 s.
+
+## 2027-01-06, of 97952e0
+A second review of the same code. It looked for missing laws, which the first mostly didn't, and found one
+more bug. The first review's bug hasn't been fixed.
+
+### Bug: a comparison with a tolerance can silently lose a law that's true of every value
+**Input.** One type, Amount, with the variables `a`, `b` and `c`. Two functions that round to the nearest
+cent: `vat(a)` is `(a * 20 + 50) / 100`, and `discount(a)` is `(a * 90 + 50) / 100`. There are no conditions.
+`is_same` allows a cent for rounding, as `(a - b).abs() <= 1`. The generator is `_ => rng.below(100)`, with
+`rng = random.new(2)`. The trial count and the options are the defaults.
+
+**The right answer** has `discount(vat(a)) = vat(discount(a))`. Its sides are never more than a cent apart,
+this same lab's replay passes it, and there's no smaller law to derive it from. It's given if the same 200
+trials come in reverse order. Neither README.md nor NOTES.md rules out a tolerance, and
+tests/discover.tests uses one.
+
+**The program** ends as `:complete`, with seven larger laws and not that one. One of them is just a special
+case of it, `discount(vat(discount(a))) = vat(discount(discount(a)))`. With `max_size` 3 and a pruning effort
+of 0, it gives no law at all. It's lost on 8 of the seeds from 1 to 100 (2, 38, 42, 44, 50, 54, 74 and 91),
+and on the same 8 with 5,000 trials. `half(a) + half(b) = half(a + b)` goes missing too, on seeds 49 and 78.
+With amounts below 1,000 or 10,000, the first law wasn't lost on any of the 100 seeds.
+
+### For the owner to decide
+README.md or NOTES.md allows each of these, but they could hurt a user. Each was seen.
+1. **A search can return a law that its own trials refute, and hide the true one.** With `==`, `false` and
+   numbers below 100, 11 of 100 seeds give `a == b = false`, and not `a == b = b == a`. Each time, the same
+   lab's replay breaks `a == c = false` or `b == c = false`.
+2. **A basic law of maps can't be found or kept,** if `lookup` fails on a missing key.
+   `lookup(k, store(j, v, m)) = lookup(k, m) if k != j` is shown as broken, where "the left fails, and the
+   right fails". With `unless both fail` added, it's refused.
+3. **The default options never try a condition of three arguments,** since it has at least four symbols.
+   With `clamp` and `between`, the search ends as `:complete` with no law that has a condition, and no
+   notice. `clamp(a, b, c) = a if between(b, a, c)` needs a `max_condition_size` of 4.
+4. **A type with no variables can drop functions without notice.** With `take`, `drop` and `++`, and no
+   variables for the count, which is the default, the search ends as `:complete` with one law, about `++`.
+
+### What else was tried
+- 5,193 random algebras, for missing laws of up to 4 or 5 symbols a side. They had up to three types, types
+  with one variable or none, and functions and conditions of up to three arguments. Nothing failed, and the
+  trials had every combination of values. A separate checker derived every true equation from the laws that
+  were given, with no condition and under up to 11 calls of one. About 100 more were too large or slow for it.
+- That checker allowed for the gap in NOTES.md about a condition that has another variable. Without that
+  allowance, it couldn't derive some law in 23 of 352 algebras.
+- 357 random mixes of number, list, set and Bool functions, with up to three conditions, a `max_size` of up
+  to 12 and up to 1,000 trials. None panicked, and the slowest took 51 s. A search of trees whose values
+  nearly all differ took 29 s with no fingerprint, and 0.8 s with one.
+- Using the package from another project by `stet add`, and printing both kinds of error there.
