@@ -1,4 +1,5 @@
 import laws { Condition, Discovery, Function, Lab, Options, Signature, Type }
+import ./amounts { amounts_lab, combinations, drawn }
 import ./billing { billing_lab }
 import ./subjects { Numbers, Value }
 
@@ -63,6 +64,21 @@ test "of two conditions that the same trials meet, the first stays" {
     each(("<= >=", "cap(a, b) = a if a <= b"), (">= <=", "cap(a, b) = a if b >= a"))
   found = billing_lab("cap", conditions).discover(Options { max_size: 3 })
   expect conditional(found).filter(text => text.starts_with("cap(a, b) = a")) == [law]
+}
+
+test "a condition is searched under, even if one naming of another is met on the same trials" {
+  trials = combinations(3).filter(trial => trial[0] != trial[2])
+  found = amounts_lab("%", each("<= <", "< <=", "<"), trials).discover(Options { max_size: 3 })
+  expect texts(found) == ["a % b = a if a < b"] and found.ending == :complete
+}
+
+test "the law of remainders is found on any seed, whichever condition comes first" {
+  set_time_limit(120s)
+  conditions = each("<= <", "< <=")
+  trials = drawn(each(1..=100), 100)
+  is_tied = conditions == "<= <" and trials.all(trial => trial[0] != trial[1])
+  expect texts(amounts_lab("%", conditions, trials).discover())
+    .has(if is_tied { "a % b = a if a <= b" } else { "a % b = a if a < b" })
 }
 
 test "with no room for a condition, the search is the one with none described" {

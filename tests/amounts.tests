@@ -1,0 +1,55 @@
+// Arithmetic on amounts, for the tests that need particular trials.
+
+import laws { Condition, Function, Lab, Signature, Subject, Type }
+import random
+
+pub data Amounts {}
+
+pub Amounts is Subject {
+  fn evaluate(self, name: Str, arguments: [Int]) -> Int? {
+    match (name, arguments) {
+      ("%", [a, b]) => if b == 0 { none } else { a % b }
+      else => panic("{name} can't take {arguments}")
+    }
+  }
+
+  fn evaluate_condition(self, name: Str, arguments: [Int]) -> Bool? {
+    match (name, arguments) {
+      ("<", [a, b]) => a < b
+      ("<=", [a, b]) => a <= b
+      else => panic("{name} can't take {arguments}")
+    }
+  }
+
+  fn is_same(self, a: Int, b: Int) -> Bool { a == b }
+}
+
+// Describes the functions and conditions that are named, with spaces between them. Each trial has a
+// value for a, and then for b and c if there are to be such variables.
+pub fn amounts_lab(functions: Str, conditions: Str, trials: [List<Int>]) -> Lab<Amounts> {
+  variables: List<Text> = ["a", "b", "c"]
+  takes: List<Text> = ["Amount", "Amount"]
+  signature = Signature(
+    [Type { name: "Amount", variables: variables[..trials[0].size] }],
+    functions.words().map(name => Function { name, takes, returns: "Amount" }),
+    conditions.words().map(name => Condition { name, takes }),
+  ) catch e {
+    panic("{e}")
+  }
+
+  var values = trials.flat_map(trial => trial).reversed()
+  Lab(signature, Amounts {}, _ => values.pop() else panic("too many were drawn"), trials.size)
+}
+
+// The 200 trials that a lab would draw from the amounts below the limit.
+pub fn drawn(seed: Int, limit: Int) -> List<List<Int>> {
+  var rng = random.new(seed)
+  List.filled_by(200, _ => List.filled_by(3, _ => rng.below(limit)))
+}
+
+// Every way to give this many variables the amounts from 0 to 4.
+pub fn combinations(variable_count: Size) -> List<List<Int>> {
+  List.filled_by(5.pow(variable_count), n => {
+    List.filled_by(variable_count, at => n / 5.pow(variable_count - 1 - at) % 5)
+  })
+}
