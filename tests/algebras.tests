@@ -537,6 +537,47 @@ test "with no pruning effort, a plain search's equations are found, under their 
   }
 }
 
+fn replaced(expression: Expression, needs: [(Text, Expression)]) -> Expression {
+  match expression {
+    :variable(name) => needs.first_where(need => need.0 == name)?.1 else expression
+    :call(name, arguments) => :call(name, arguments.map(argument => replaced(argument, needs)))
+  }
+}
+
+// Lists what the general law's condition becomes, for each replacement that gives the law's sides.
+// Between a law and itself, those are the swaps of variables that leave its equation the same.
+fn conditions_given(law: Law, general: Law) -> List<Expression?> {
+  pattern = Expression.call(general.type_name, [general.left, general.right])
+  [(law.left, law.right), (law.right, law.left)]
+    .filter_map(((a, b)) => demands(pattern, :call(law.type_name, [a, b])))
+    .filter(needs => needs.all(one => needs.all(other => one.0 != other.0 or one.1 == other.1)))
+    .map(needs => general.condition.map(call => replaced(call, needs)))
+}
+
+// Says whether the general law gives this one's equation, under a condition that's at least as
+// wide.
+fn is_covered(law: Law, general: Law, algebra: Algebra, trials: [Assignment]) -> Bool {
+  conditions_given(law, general)
+    .any(wide => conditions_given(law, law).any(own => is_within(own, wide, algebra, trials)))
+}
+
+// With few trials, different conditions are often met on the same ones, or on equally many.
+test "no law is lost by describing more conditions, or the same ones in another order" (
+  case: Case,
+) {
+  set_time_limit(120s)
+  (algebra, trials) = case.conditional_setting()
+  options = Options { ..case.conditional_options(), max_size: 3, pruning_effort: 0 }
+  var rng = random.new(case.seed)
+  more = lab_of(algebra, trials, rng.sample(conditions, 3)).discover(options)
+  expect more.ending == :complete
+  for count in 1..=3 {
+    fewer = lab_of(algebra, trials, rng.sample(conditions, count)).discover(options)
+    lost = fewer.laws.filter(law => not more.laws.any(it => is_covered(law, it, algebra, trials)))
+    expect lost.map(law => "{law}") == []
+  }
+}
+
 test "a search with conditions repeats, reads back, and keeps to its limits" (case: Case) {
   set_time_limit(120s)
   (algebra, trials) = case.conditional_setting()
