@@ -11,8 +11,8 @@ import ./search { Options }
 import ./signatures { Signature }
 import ./trials { Subject, Trials }
 
-// A search on the trials that meet a condition.
-internal type Subsearch<S: Subject> { condition: Expression, groups: Groups<S> }
+// A search on some of the trials, and the calls of conditions that are met on just those.
+internal type Subsearch<S: Subject> { calls: List<Expression>, groups: Groups<S> }
 
 internal fn start_subsearches<S: Subject>(
   signature: Signature,
@@ -21,8 +21,8 @@ internal fn start_subsearches<S: Subject>(
 ) -> List<Subsearch<S>> {
   claim are_under(result, signature, conditions)
 
-  conditions.distinct(signature, trials.values.size).map(((condition, trial_numbers)) => {
-    Subsearch { condition, groups: Groups<S>.new(signature, trial_numbers) }
+  conditions.by_trials(signature, trials.values.size).map((trial_numbers, calls) => {
+    Subsearch { calls, groups: Groups<S>.new(signature, trial_numbers) }
   })
 }
 
@@ -64,7 +64,7 @@ internal fn propose_conditional<S: Subject>(
     invariant every renamed(_, _) returned narrow { narrow.condition is not none }
 
     narrow_proposals =
-      propose(edit subsearch.groups, trials, subsearch.condition, size, rules, options, edit budget)
+      propose(edit subsearch.groups, trials, subsearch.calls, size, rules, options, edit budget)
 
     for narrow in narrow_proposals {
       invariant every proposal in proposals {
@@ -105,7 +105,9 @@ internal spec fn are_under<S: Subject>(
   conditions: Conditions,
 ) -> Bool {
   every subsearch in subsearches {
-    subsearch.groups.catalog.signature == signature and conditions.has(subsearch.condition)
+    subsearch.groups.catalog.signature == signature
+      and not subsearch.calls.is_empty()
+      and every call in subsearch.calls { conditions.has(call) }
   }
 }
 

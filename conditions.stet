@@ -82,24 +82,27 @@ internal fn try_condition<S: Subject>(
   if met.size >= min_successes { BitSet.of(met) } else { none }
 }
 
-// Returns the conditions to search under, with their trials. A search finds the same equations
-// under two that differ only in their variables' names, or that the same trials meet, so only the
-// first is chosen. One that every trial meets is never needed.
-internal fn Conditions.distinct(
+// Returns the conditions to search under, grouped by the trials that meet them. Of the calls that
+// differ only in their variables' names, just the widest is chosen. One that every trial meets is
+// never needed.
+//
+// A call can't be left out because another is met on the same trials. An equation's variables are
+// renamed, and the two may then be met on different ones.
+internal fn Conditions.by_trials(
   self,
   signature: Signature,
   trial_count: Size,
-) -> List<(Expression, List<Size>)> {
-  claim every entry in result { @has(entry.0) }
+) -> Map<List<Size>, List<Expression>> {
+  claim every _, calls in result {
+    not calls.is_empty() and every call in calls { @has(call) }
+  }
 
-  var shapes = Set<Expression>()
-  var trial_sets = Set<List<u64>>()
-  var chosen = List<(Expression, List<Size>)>()
+  var shapes = Set<Expression>(), chosen = Map<List<Size>, List<Expression>>()
   for call, met in @met {
     if met.count() == trial_count { continue }
-    has_new_shape = shapes.add(with_first_names(signature, call.variables(), call))
-    has_new_trials = trial_sets.add(met.key())
-    if has_new_shape and has_new_trials { chosen.push((call, met.list())) }
+    if shapes.add(with_first_names(signature, call.variables(), call)) {
+      chosen.get_or_insert(met.list(), []).push(call)
+    }
   }
 
   chosen

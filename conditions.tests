@@ -11,7 +11,7 @@ Counting is Subject {
 
   fn evaluate_condition(self, name: Str, arguments: [Int]) -> Bool? {
     match (name, arguments) {
-      ("<", [x, y]) => x < y
+      ("<" | "below", [x, y]) => x < y
       (">", [x, y]) => x > y
       ("<=", [x, y]) => x <= y
       ("both_low", [x, y]) => x == y and x < 2
@@ -77,9 +77,9 @@ test "listing stops when the budget runs out" {
 }
 
 test "a search isn't repeated for other names or the same trials, or made under what's always met" {
-  signature = signature_with("< > <=")
-  expect conditions_of(signature).distinct(signature, 9).map(((call, _)) => "{call}")
-    == ["x <= y", "x < y"]
+  signature = signature_with("< > <= below")
+  expect conditions_of(signature).by_trials(signature, 9).map((_, calls) => "{calls}")
+    == ["[x <= y]", "[x < y, below(x, y)]", "[x > y]"]
 }
 
 test "a condition ensures just those that are met on all its trials" {

@@ -10,12 +10,13 @@ import ./search { Options }
 import ./shortcuts
 import ./trials { Subject, Trials }
 
-// Leaves out the equations that are quickly seen to follow from the rules. With a condition,
-// `groups` compares expressions on the trials that meet it, and each equation is proposed under it.
+// Leaves out the equations that are quickly seen to follow from the rules. With conditions,
+// `groups` compares expressions on the trials that meet them, and an equation is proposed under
+// each.
 internal fn propose<S: Subject>(
   edit groups: Groups<S>,
   trials: Trials<S>,
-  condition: Expression?,
+  conditions: [Expression],
   size: Int,
   rules: Rules,
   options: Options,
@@ -23,11 +24,11 @@ internal fn propose<S: Subject>(
 ) -> Set<Law> {
   spec signature = old groups.catalog.signature
 
-  proved require if condition is some(call) { groups.catalog.signature.is_condition(call) }
+  proved require every call in conditions { groups.catalog.signature.is_condition(call) }
 
   claim groups.catalog.signature == signature
   claim every proposal in result {
-    signature.fits(proposal) and (proposal.condition is none) == (condition is none)
+    signature.fits(proposal) and (proposal.condition is none) == conditions.is_empty()
   }
 
   claim every renamed(_, _) returned proposal { result.has(proposal) }
@@ -39,7 +40,7 @@ internal fn propose<S: Subject>(
 
   // A side can't fail on a trial that meets its law's condition.
   trial_count = groups.trial_numbers.size
-  needed_successes = if condition is none {
+  needed_successes = if conditions.is_empty() {
     min(options.min_successes, trial_count)
   } else {
     trial_count
@@ -58,7 +59,7 @@ internal fn propose<S: Subject>(
     }
 
     invariant every proposal in proposals {
-      signature.fits(proposal) and (proposal.condition is none) == (condition is none)
+      signature.fits(proposal) and (proposal.condition is none) == conditions.is_empty()
     }
 
     :same_as(id) = groups.place(trials, candidate, needed_successes) else continue
@@ -69,12 +70,11 @@ internal fn propose<S: Subject>(
 
     left = groups.catalog.expression(candidate.node)
     right = groups.catalog.expression(groups.catalog.nodes[id])
-    proposals.add(renamed(groups.catalog.signature, Law {
-      type_name: candidate.type_name,
-      left,
-      right,
-      condition: copy condition,
-    }))
+    equation = Law { type_name: candidate.type_name, left, right }
+    if conditions.is_empty() { proposals.add(renamed(groups.catalog.signature, equation)) }
+    for condition in conditions {
+      proposals.add(renamed(groups.catalog.signature, Law { ..equation, condition }))
+    }
   }
 
   // This has to wait until the size is finished, or a law could be derived from itself.

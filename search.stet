@@ -122,7 +122,7 @@ internal fn discover<S: Subject>(
     invariant groups.catalog.signature == signature
     invariant every law in laws { signature.fits(law) and trials.holds(law) }
 
-    plain = propose(edit groups, trials, none, size, rules, options, edit budget)
+    plain = propose(edit groups, trials, [], size, rules, options, edit budget)
     prove groups.has_finished(size - 1)
     prove budget.has_run_out or groups.has_finished(size)
     conditional = propose_conditional(
