@@ -561,21 +561,33 @@ fn is_covered(law: Law, general: Law, algebra: Algebra, trials: [Assignment]) ->
     .any(wide => conditions_given(law, law).any(own => is_within(own, wide, algebra, trials)))
 }
 
+// Searches with all the conditions in a random order, and then with one, two and three of them.
+// Returns the laws that only the later searches account for.
+fn Case.lost_laws(self) -> List<Text> {
+  (algebra, trials) = @conditional_setting()
+  options = Options { ..@conditional_options(), max_size: 3, pruning_effort: 0 }
+  var rng = random.new(@seed)
+  more = lab_of(algebra, trials, rng.sample(conditions, 3)).discover(options)
+  if more.ending != :complete { panic("it ended as {more.ending}") }
+  [1, 2, 3]
+    .flat_map(
+      count => lab_of(algebra, trials, rng.sample(conditions, count)).discover(options).laws
+    )
+    .filter(law => not more.laws.any(general => is_covered(law, general, algebra, trials)))
+    .map(law => "{law}")
+}
+
 // With few trials, different conditions are often met on the same ones, or on equally many.
 test "no law is lost by describing more conditions, or the same ones in another order" (
   case: Case,
 ) {
   set_time_limit(120s)
-  (algebra, trials) = case.conditional_setting()
-  options = Options { ..case.conditional_options(), max_size: 3, pruning_effort: 0 }
-  var rng = random.new(case.seed)
-  more = lab_of(algebra, trials, rng.sample(conditions, 3)).discover(options)
-  expect more.ending == :complete
-  for count in 1..=3 {
-    fewer = lab_of(algebra, trials, rng.sample(conditions, count)).discover(options)
-    lost = fewer.laws.filter(law => not more.laws.any(it => is_covered(law, it, algebra, trials)))
-    expect lost.map(law => "{law}") == []
-  }
+  expect case.lost_laws() == []
+}
+
+test "a law isn't lost to a condition that's met more often, but not on all of its trials" {
+  case = Case { seed: 17, a: 3, b: 2, is_partial: false, trials: 1, is_pruned: false, budget: none }
+  expect case.lost_laws() == []
 }
 
 test "a search with conditions repeats, reads back, and keeps to its limits" (case: Case) {
