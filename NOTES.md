@@ -23,6 +23,9 @@
    condition, and the law holds on every trial that does.
 10. Simplifying never changes whether a law passes, or which laws a search gives.
 11. A replay tries at most 1,000 changes for each law, even if my simpler values go round in a circle.
+12. The order in which I describe my conditions never costs me a law, and nor does describing another.
+    In a search that completes, the law may only come under a condition that's at least as wide, or be
+    left out because it follows from those that I'm given.
 
 ## Other rules that a user would notice
 - Laws come in order of their larger side, which is on the left. Within a size, those with more

@@ -27,7 +27,7 @@ internal fn start_subsearches<S: Subject>(
 }
 
 // Takes each subsearch through one more size. Returns the equations that they propose, each under
-// the widest condition that it can have.
+// the widest conditions that it can have.
 internal fn propose_conditional<S: Subject>(
   edit subsearches: List<Subsearch<S>>,
   signature: Signature,
@@ -71,9 +71,7 @@ internal fn propose_conditional<S: Subject>(
         signature.fits(proposal) and is_warranted(proposal, trials, options.min_successes)
       }
 
-      if conditions.widened(trials, oriented(signature, narrow)) is some(wide) {
-        proposals.add(wide)
-      }
+      proposals.extend(conditions.widened(trials, oriented(signature, narrow)))
     }
   }
 
@@ -113,6 +111,6 @@ internal spec fn are_under<S: Subject>(
 
 spec fn has_every_widening(proposals: Set<Law>) -> Bool {
   every Conditions.widened(_, _, _) returned found {
-    if found is some(proposal) { proposals.has(proposal) }
+    every proposal in found { proposals.has(proposal) }
   }
 }

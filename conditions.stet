@@ -115,10 +115,10 @@ internal fn Conditions.ensures(self, law: Law, other: Expression) -> Bool {
   @met.get(own) is some(narrow) and @met.get(other) is some(wide) and wide.has_all(narrow)
 }
 
-// Puts a proposal's equation under the widest condition that includes the proposal's own, has no
-// variables but the sides', and makes it hold. Returns none if there isn't one, or none is needed.
-internal fn Conditions.widened<S: Subject>(self, trials: Trials<S>, proposal: Law) -> Law? {
-  claim if result is some(law) {
+// Puts a proposal's equation under each of the widest conditions that include the proposal's own,
+// have no variables but the sides', and make it hold. Returns no laws if no condition is needed.
+internal fn Conditions.widened<S: Subject>(self, trials: Trials<S>, proposal: Law) -> List<Law> {
+  claim every law in result {
     law.condition is some(call)
       and @has(call)
       and law == Law { ..proposal, condition: call }
@@ -126,19 +126,23 @@ internal fn Conditions.widened<S: Subject>(self, trials: Trials<S>, proposal: La
   }
 
   equation = Law { ..proposal, condition: none }
-  if trials.judge(Law { ..equation, may_fail: true }) is :passed { return none }
-  narrow = BitSet.of(trials.meeting(try proposal.condition))
+  if trials.judge(Law { ..equation, may_fail: true }) is :passed { return [] }
+  narrow = BitSet.of(trials.meeting(proposal.condition else return []))
   agreed = trials.agreeing(equation)
   variables = equation.variables()
+  var laws = List<Law>()
   for call, met in @met {
     if met.has_all(narrow)
         and agreed.has_all(met)
         and call.variables().all(name => variables.has(name)) {
-      return Law { ..equation, condition: call }
+      law = Law { ..equation, condition: call }
+      if not laws.any(wider => wider.condition is some(other) and @ensures(law, other)) {
+        laws.push(law)
+      }
     }
   }
 
-  none
+  laws
 }
 
 internal spec fn Conditions.has(self, call: Expression) -> Bool { @met.has(call) }

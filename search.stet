@@ -287,7 +287,9 @@ spec fn has_considered_all_but(waiting: [Law]) -> Bool {
     proposal.condition is none and not (waiting.has(proposal) or new_law(proposal: proposal) called)
   })
     and not (any Conditions.widened(_, _, _) returned found {
-      found is some(proposal) and not (waiting.has(proposal) or new_law(proposal: proposal) called)
+      any proposal in found {
+        not (waiting.has(proposal) or new_law(proposal: proposal) called)
+      }
     })
 }
 
