@@ -2,13 +2,18 @@
 
 import laws { Condition, Function, Lab, Signature, Subject, Type }
 import random
+import ./invoices { Way, simpler_amounts }
 
-pub data Amounts {}
+pub data Amounts { way: Way = :usual }
 
 pub Amounts is Subject {
   fn evaluate(self, name: Str, arguments: [Int]) -> Int? {
     match (name, arguments) {
+      ("+", [a, b]) => a + b
+      ("*", [a, b]) => a * b
+      ("/", [a, b]) => if b == 0 { none } else { a / b }
       ("%", [a, b]) => if b == 0 { none } else { a % b }
+      ("refund", [a, b]) => if b < a { a - b } else { none }
       else => panic("{name} can't take {arguments}")
     }
   }
@@ -22,11 +27,15 @@ pub Amounts is Subject {
   }
 
   fn is_same(self, a: Int, b: Int) -> Bool { a == b }
+
+  fn simpler_values(self, _type_name: Str, amount: Int) -> List<Int> {
+    simpler_amounts(amount, @way)
+  }
 }
 
 // Describes the functions and conditions that are named, with spaces between them. Each trial has a
 // value for a, and then for b and c if there are to be such variables.
-pub fn amounts_lab(functions: Str, conditions: Str, trials: [List<Int>]) -> Lab<Amounts> {
+pub fn amounts_lab(functions: Str, conditions: Str, trials: [List<Int>], subject: Amounts = Amounts {}) -> Lab<Amounts> {
   variables: List<Text> = ["a", "b", "c"]
   takes: List<Text> = ["Amount", "Amount"]
   signature = Signature(
@@ -38,7 +47,7 @@ pub fn amounts_lab(functions: Str, conditions: Str, trials: [List<Int>]) -> Lab<
   }
 
   var values = trials.flat_map(trial => trial).reversed()
-  Lab(signature, Amounts {}, _ => values.pop() else panic("too many were drawn"), trials.size)
+  Lab(signature, subject, _ => values.pop() else panic("too many were drawn"), trials.size)
 }
 
 // The 200 trials that a lab would draw from the amounts below the limit.

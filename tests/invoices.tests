@@ -70,7 +70,7 @@ fn answer(name: Str, arguments: [Value]) -> Bool {
   a < b
 }
 
-fn simpler_amounts(amount: Int, way: Way) -> List<Int> {
+pub fn simpler_amounts(amount: Int, way: Way) -> List<Int> {
   match way {
     :panics => panic("simpler values were asked for")
     :itself => [amount]

@@ -1,4 +1,5 @@
 import laws { Options }
+import ./amounts { Amounts, amounts_lab }
 import ./invoices { Invoices, SimplerInvoices, Trial, Way, invoice_lab }
 
 const long_invoice = Trial { a: 52043, i: [93257, 93277, 59993, 8045, 4582, 0] }
@@ -37,6 +38,28 @@ test "the first trial that breaks a law is simplified, in the order of the law's
 test "a side that fails still breaks the law" {
   expect complaints("refund(a, a) = zero", [Trial { a: 52043 }])
     == ["when a = 0: the left fails, and the right gives 0"]
+}
+
+// Replays a law of amounts on one trial, and returns what's said after the law.
+fn complaint(law: Str, trial: List<Int>, way: Way = :usual) -> Text {
+  lab = amounts_lab("+ * / refund", "<=", [trial], Amounts { way })
+  [shown] = lab.replay_all(law) else panic("it passed")
+  "{shown}".trim_prefix("{law} is broken ")
+}
+
+test "a wrong answer isn't simplified to a failure" {
+  expect complaint("(a / b) * b = a", [71, 53])
+    == "when a = 1, b = 2: the left gives 0, and the right gives 1"
+}
+
+test "one side that fails isn't simplified to two" {
+  expect complaint("a + refund(b, c) = refund(a + b, c) if c <= b", [999, 999, 999])
+    == "when a = 1, b = 999, c = 999: the left fails, and the right gives 1"
+}
+
+test "a change counts even if it breaks the law in another way" {
+  expect complaint("a / a = a", [5000], :zero_or_one_less)
+    == "when a = 4500: the left gives 1, and the right gives 4500"
 }
 
 test "each value is simplified as its variable's type" {
