@@ -79,6 +79,9 @@ pub fn Lab.replay(self, law: Law) -> Verdict<S.Value> fails LawError {
   claim if succeeds { (result is :passed) == @trials.holds(law) }
   claim if succeeds and result is :broken(shown) { @trials.justifies(law, shown) }
 
+  // Simplifying doesn't swap the fault that was found for another.
+  claim if succeeds and result is :broken(shown) { @trials.fails_as_at_first(law, shown) }
+
   // With no way to simplify, the values are a trial's own.
   claim if succeeds and result is :broken(shown) and @trials.has_no_simpler_values() {
     @trials.is_broken_by(law, shown)
@@ -116,6 +119,10 @@ pub fn Lab.replay_all(self, text: Str) -> List<Counterexample<S.Value>> fails La
 
   claim if succeeds {
     every shown in result { @trials.justifies(shown.law, shown) }
+  }
+
+  claim if succeeds {
+    every shown in result { @trials.fails_as_at_first(shown.law, shown) }
   }
 
   claim if succeeds and @trials.has_no_simpler_values() {

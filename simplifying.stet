@@ -14,6 +14,10 @@ internal fn simplified<S: Subject>(
   take first: Counterexample<S.Value>,
 ) -> Counterexample<S.Value> {
   claim if trials.justifies(first.law, first) { trials.justifies(first.law, result) }
+  claim if trials.justifies(first.law, first) {
+    (result.left is none) == (first.left is none) and (result.right is none) == (first.right is none)
+  }
+
   claim if trials.has_no_simpler_values() { identical(result, first) }
 
   // These laws are broken by the trials as a whole, and not by any values.

@@ -179,6 +179,8 @@ internal fn Trials.judge(self, law: Law) -> Verdict<S.Value> {
     @is_broken_by(law, shown) and @justifies(law, shown)
   }
 
+  claim if result is :broken(shown) { @fails_as_at_first(law, shown) }
+
   var has_succeeded = false
   for trial in 0..@values.size {
     // A trial that meets the condition either succeeds or breaks the law.
@@ -337,6 +339,16 @@ internal spec fn Trials.is_refuted_by(self, law: Law, shown: Counterexample<S.Va
 
   @is_broken_on(law, shown.values)
     and every name: Text { shown.values.has(name) == law.mentions(name) }
+}
+
+// The sides that fail are just those that failed on the first trial that breaks the law.
+internal spec fn Trials.fails_as_at_first(self, law: Law, shown: Counterexample<S.Value>) -> Bool {
+  every trial, values in @values {
+    if @is_broken_on(law, values) and every earlier in 0..trial { not @is_broken_on(law, @values[earlier]) } {
+      (shown.left is none) == (@value_of(law.left, values) is none)
+        and (shown.right is none) == (@value_of(law.right, values) is none)
+    }
+  }
 }
 
 internal spec fn Trials.has_no_simpler_values(self) -> Bool {

@@ -660,7 +660,12 @@ fn is_broken_on(law: Law, algebra: Algebra, values: Assignment) -> Bool {
   meets(law.condition, algebra, values) and not agrees(law, algebra, values)
 }
 
-// Lists every change that could be made, and keeps the first that breaks the law, if it's in reach.
+fn failing_sides(law: Law, algebra: Algebra, values: Assignment) -> List<Bool> {
+  [law.left, law.right].map(side => value_of(side, algebra, values) is none)
+}
+
+// Lists every change that could be made, and keeps the first that breaks the law with the same
+// sides failing, if it's in reach.
 fn plainly_simplified(law: Law, algebra: Algebra, start: Assignment) -> Assignment {
   var values = start, left = 1000
   loop {
@@ -668,8 +673,10 @@ fn plainly_simplified(law: Law, algebra: Algebra, start: Assignment) -> Assignme
       Map.of(law.variables(), other => (other, if other == name { simpler } else { values[other] }))
     }))
 
-    at = changes.first_items(left).find_where(change => is_broken_on(law, algebra, change))
-      else return values
+    at = changes.first_items(left).find_where(change => {
+      is_broken_on(law, algebra, change)
+        and failing_sides(law, algebra, change) == failing_sides(law, algebra, start)
+    }) else return values
 
     values = changes[at]
     left -= at + 1
