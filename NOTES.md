@@ -26,6 +26,8 @@
 12. The order in which I describe my conditions never costs me a law, and nor does describing another.
     In a search that completes, the law may only come under a condition that's at least as wide, or be
     left out because it follows from those that I'm given.
+13. A simplified counterexample still breaks its law, and has the same sides failing as the trial that it
+    came from.
 
 ## Other rules that a user would notice
 - Laws come in order of their larger side, which is on the left. Within a size, those with more
@@ -65,11 +67,11 @@
   If there are fewer trials than `min_successes`, it has to succeed on them all.
 - A counterexample starts as the first trial that breaks the law. If I supply simpler values, a replay
   goes through its variables in the order that it lists them, and each one's simpler values in my order.
-  It keeps the first change that still breaks the law and starts again, until none can be kept or 1,000
-  have been tried.
-- A change isn't kept if the law's condition is no longer met, or if both sides fail and the law allows
-  that. It still counts as tried, and so does one that repeats an earlier change or changes nothing.
-- A change is kept even if it breaks the law in another way, as when a side now fails.
+  It keeps the first change that still breaks the law, with the same sides failing, and starts again,
+  until none can be kept or 1,000 have been tried.
+- A change isn't kept if the law's condition is no longer met, or if a side now fails that didn't, or the
+  other way round. It still counts as tried, and so does one that repeats an earlier change or changes
+  nothing.
 - A search never asks for simpler values, and nor does the replay of a law that passes.
 - A name can't be empty, `=` or `#`, begin with a byte order mark, or have a space, a comma or a
   parenthesis. Any other is allowed, even `if`. A condition can't share a name with a function or a

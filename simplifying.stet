@@ -2,12 +2,13 @@
 
 import ./expressions { Law }
 import ./signatures { Signature }
-import ./trials { Counterexample, Subject, Trials }
+import ./trials { Counterexample, Failures, Subject, Trials }
 
 // This is what ends a replay if the simpler values go round in a circle.
 const max_changes = 1000
 
-// Keeps changing the counterexample to simpler values that still break its law.
+// Keeps changing the counterexample to simpler values that still break its law, with the same sides
+// failing.
 internal fn simplified<S: Subject>(
   signature: Signature,
   trials: Trials<S>,
@@ -15,7 +16,8 @@ internal fn simplified<S: Subject>(
 ) -> Counterexample<S.Value> {
   claim if trials.justifies(first.law, first) { trials.justifies(first.law, result) }
   claim if trials.justifies(first.law, first) {
-    (result.left is none) == (first.left is none) and (result.right is none) == (first.right is none)
+    (result.left is none) == (first.left is none)
+      and (result.right is none) == (first.right is none)
   }
 
   claim if trials.has_no_simpler_values() { identical(result, first) }
@@ -23,31 +25,41 @@ internal fn simplified<S: Subject>(
   // These laws are broken by the trials as a whole, and not by any values.
   if first.is_condition_unmet or first.has_always_failed() { return first }
 
+  failures = first.failures()
   var values = first.values, tried = 0
   while tried < max_changes {
     invariant try_change.calls.size == tried <= max_changes
     decreases max_changes - tried
 
     // The values break the law all along, so it's safe to stop after any change.
-    invariant if trials.justifies(first.law, first) { trials.is_broken_on(first.law, values) }
+    invariant if trials.justifies(first.law, first) {
+      trials.is_broken_on(first.law, values) and trials.failures_on(first.law, values) == failures
+    }
 
-    values = first_kept_change(signature, trials, first.law, values, edit tried) else break
+    values =
+      first_kept_change(signature, trials, first.law, failures, values, edit tried) else break
   }
 
   if tried == 0 { first } else { trials.counterexample(first.law, values) }
 }
 
-// Returns the values with the first change that still breaks the law. Returns none if there's no
-// such change, or no more may be tried.
+// Returns the values with the first change that still breaks the law with these failures. Returns
+// none if there's no such change, or no more may be tried.
 fn first_kept_change<S: Subject>(
   signature: Signature,
   trials: Trials<S>,
   law: Law,
+  failures: Failures,
   values: Map<Text, S.Value>,
   edit tried: Int,
 ) -> Map<Text, S.Value>? {
   require tried < max_changes
-  claim if result is some(changed) { trials.is_broken_on(law, changed) and tried > old tried }
+  claim if result is some(changed) {
+    trials.is_broken_on(law, changed)
+      and trials.failures_on(law, changed) == failures
+      and tried > old tried
+  }
+
   claim if trials.has_no_simpler_values() { tried == old tried }
   claim tried <= max_changes
 
@@ -57,7 +69,10 @@ fn first_kept_change<S: Subject>(
     variable = signature.variable(name) else panic("the law fits the signature")
     for simpler in trials.subject.simpler_values(variable.type_name, value) {
       tried += 1
-      if try_change(trials, law, values, name, simpler) is some(changed) { return changed }
+      if try_change(trials, law, failures, values, name, simpler) is some(changed) {
+        return changed
+      }
+
       if tried == max_changes { return none }
     }
   }
@@ -65,15 +80,16 @@ fn first_kept_change<S: Subject>(
   none
 }
 
-// Returns the values with one of them replaced, if they then break the law.
+// Returns the values with one of them replaced, if they then break the law with these failures.
 fn try_change<S: Subject>(
   trials: Trials<S>,
   law: Law,
+  failures: Failures,
   values: Map<Text, S.Value>,
   name: Str,
   take simpler: S.Value,
 ) -> Map<Text, S.Value>? {
   var changed = copy values
   changed[name] = simpler
-  if trials.evidence(law, changed) == :breaks { changed } else { none }
+  if trials.evidence(law, changed) == :breaks(failures) { changed } else { none }
 }

@@ -41,7 +41,10 @@ internal type Trials<S: Subject> {
 } where values.size >= 1
 
 // What one value for each variable tells us about a law.
-internal type Evidence = supports | says_nothing | breaks
+internal type Evidence = supports | says_nothing | breaks(Failures)
+
+// Which sides of a law fail.
+internal data Failures { left: Bool, right: Bool }
 
 pub type Verdict<Value> = passed | broken(Counterexample<Value>)
 
@@ -54,6 +57,10 @@ pub data Counterexample<Value> {
   right: Value?,
   // No trial met the law's condition. So there are no values, and neither side was run.
   is_condition_unmet: Bool = false,
+}
+
+internal fn Counterexample.failures(self) -> Failures {
+  Failures { left: @left is none, right: @right is none }
 }
 
 internal fn Counterexample.has_always_failed(self) -> Bool {
@@ -157,7 +164,8 @@ internal fn Trials.successes(self, expression: Expression) -> Int {
 
 // Runs neither side unless the values meet the law's condition.
 internal fn Trials.evidence(self, law: Law, values: Map<Text, S.Value>) -> Evidence {
-  claim (result == :breaks) == @is_broken_on(law, values)
+  claim (result is :breaks(_)) == @is_broken_on(law, values)
+  claim if result is :breaks(failures) { failures == @failures_on(law, values) }
   claim (result == :supports)
     == (@applies_to(law, values)
       and @agrees_on(law, values)
@@ -167,7 +175,7 @@ internal fn Trials.evidence(self, law: Law, values: Map<Text, S.Value>) -> Evide
   match (@outcome(law.left, values), @outcome(law.right, values)) {
     (some(left), some(right)) if @subject.is_same(left, right) => :supports
     (none, none) if law.may_fail => :says_nothing
-    else => :breaks
+    (left, right) => :breaks(Failures { left: left is none, right: right is none })
   }
 }
 
@@ -191,7 +199,7 @@ internal fn Trials.judge(self, law: Law) -> Verdict<S.Value> {
     match @evidence(law, @values[trial]) {
       :supports => has_succeeded = true
       :says_nothing => {}
-      :breaks => return :broken(@counterexample(law, @values[trial]))
+      :breaks(_) => return :broken(@counterexample(law, @values[trial]))
     }
   }
 
@@ -293,6 +301,13 @@ internal spec fn Trials.is_broken_on(self, law: Law, values: Map<Text, S.Value>)
   @applies_to(law, values) and not @agrees_on(law, values)
 }
 
+internal spec fn Trials.failures_on(self, law: Law, values: Map<Text, S.Value>) -> Failures {
+  Failures {
+    left: @value_of(law.left, values) is none,
+    right: @value_of(law.right, values) is none,
+  }
+}
+
 internal spec fn Trials.success_count(self, expression: Expression) -> Int {
   range_list(0, @values.size).count(trial => @meaning(expression, trial) is not none)
 }
@@ -344,9 +359,9 @@ internal spec fn Trials.is_refuted_by(self, law: Law, shown: Counterexample<S.Va
 // The sides that fail are just those that failed on the first trial that breaks the law.
 internal spec fn Trials.fails_as_at_first(self, law: Law, shown: Counterexample<S.Value>) -> Bool {
   every trial, values in @values {
-    if @is_broken_on(law, values) and every earlier in 0..trial { not @is_broken_on(law, @values[earlier]) } {
-      (shown.left is none) == (@value_of(law.left, values) is none)
-        and (shown.right is none) == (@value_of(law.right, values) is none)
+    if @is_broken_on(law, values)
+        and every earlier in 0..trial { not @is_broken_on(law, @values[earlier]) } {
+      shown.failures() == @failures_on(law, values)
     }
   }
 }

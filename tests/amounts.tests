@@ -35,7 +35,12 @@ pub Amounts is Subject {
 
 // Describes the functions and conditions that are named, with spaces between them. Each trial has a
 // value for a, and then for b and c if there are to be such variables.
-pub fn amounts_lab(functions: Str, conditions: Str, trials: [List<Int>], subject: Amounts = Amounts {}) -> Lab<Amounts> {
+pub fn amounts_lab(
+  functions: Str,
+  conditions: Str,
+  trials: [List<Int>],
+  subject: Amounts = Amounts {},
+) -> Lab<Amounts> {
   variables: List<Text> = ["a", "b", "c"]
   takes: List<Text> = ["Amount", "Amount"]
   signature = Signature(

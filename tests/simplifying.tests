@@ -111,10 +111,10 @@ test "a change counts even if it doesn't meet the condition" {
     == ["when a = 4500: the left gives 4500, and the right gives 100"]
 }
 
-test "a change on which both sides fail is only kept if the law doesn't allow that" {
+test "a change that makes both sides fail isn't kept, whether or not the law allows that" {
   equation = "refund(a + a, a) = refund(a, zero) + a"
   expect complaints("{equation}\n{equation} unless both fail", [Trial { a: 80 }]) == [
-    "when a = 0: the left fails, and the right fails",
+    "when a = 1: the left gives 1, and the right gives 2",
     "when a = 1: the left gives 1, and the right gives 2",
   ]
 }
