@@ -1,4 +1,5 @@
 import laws { Lab, Law, LawError }
+import ./invoices { Invoices, Trial, invoice_lab }
 import ./subjects { Numbers, Value, lab_of, signature_of }
 
 // A lab whose trials give x these values, and every other variable a zero or an empty list.
@@ -38,6 +39,15 @@ test "each broken law is shown, with the first trial that breaks it" {
     "y = x is broken when y = number(0), x = number(2): the left gives number(0), and the right gives number(2)",
   ]
 }
+
+test "a lone CR ends a line, even a comment" {
+  lab = invoice_lab(Invoices {}, [Trial { a: 1, b: 2 }])
+  expect lab.replay_all("# kept\ra + a = a\ra + b = b + a\r\n# more\ra + b = a\n")
+      .map(shown => "{shown.law}")
+    == ["a + a = a", "a + b = a"]
+}
+
+test "a text with no laws passes" { expect complaints(lab_of("+"), each("", "# kept\r")) == [] }
 
 test "a failure on one side breaks any law" {
   lab = lab_with_x("/ 1", [4, 0])
