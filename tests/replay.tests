@@ -47,6 +47,36 @@ test "a lone CR ends a line, even a comment" {
     == ["a + a = a", "a + b = a"]
 }
 
+table Line     | words: Str {
+  true_law     | "x + y = y + x"
+  false_law    | "x + x = x"
+  indented_law | " \tx + 1 = x "
+  comment      | "# x = y"
+  bare_comment | "#"
+  blank        | ""
+}
+
+table LineEnding | characters: Str {
+  lf             | "\n"
+  cr_lf          | "\r\n"
+  cr             | "\r"
+}
+
+test "every false law is shown, whatever is around it and however the lines end" (
+  lines: List<(Line, LineEnding)>,
+  last: Line,
+  has_byte_order_mark: Bool,
+) {
+  var text = Text(if has_byte_order_mark { "\u{feff}" } else { "" })
+  for (line, ending) in lines { text.add(line.words + ending.characters) }
+  text.add(last.words)
+
+  false_laws =
+    (lines.map(((line, _)) => line) + [last]).filter(line => line is :false_law | :indented_law)
+  expect lab_with_x("+ 1", [3]).replay_all(text).map(shown => "{shown.law}")
+    == false_laws.map(line => "{line.words.trim()}")
+}
+
 test "a text with no laws passes" { expect complaints(lab_of("+"), each("", "# kept\r")) == [] }
 
 test "a failure on one side breaks any law" {
