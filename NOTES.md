@@ -76,6 +76,7 @@
 - A name can't be empty, `=` or `#`, begin with a byte order mark, or have a space, a comma or a
   parenthesis. Any other is allowed, even `if`. A condition can't share a name with a function or a
   variable.
-- A line of kept text ends with LF or CR LF, so a comment runs on past a lone CR.
+- A line of kept text ends with LF, CR LF or a lone CR, and nothing else ends a comment. A text with no
+  laws passes.
 - A law's text can be nested at most 100 deep, whether that's counted in parentheses or in symbols that
   are inside one another. `replay` takes a deeper law that was built in code, as far as the stack allows.

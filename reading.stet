@@ -18,7 +18,8 @@ LawError is Shown {
 
 type Misfit { problem: Text }
 
-// Reads one law from each line that isn't blank or a comment, which begins with `# `.
+// Reads one law from each line that isn't blank or a comment, which begins with `# `. A line ends
+// with LF, CR LF or a lone CR.
 internal fn parse_laws(signature: Signature, text: Str) -> List<Law> fails LawError {
   claim succeeds == every line in law_lines(text) { parse_law(signature, line.trim()) succeeds }
   claim if succeeds {
@@ -32,7 +33,8 @@ internal fn parse_laws(signature: Signature, text: Str) -> List<Law> fails LawEr
   }
 
   var laws = List<Law>()
-  for line in text.lines().filter(line => line.words().first() is some(word) and word != "#") {
+  lines = text.lines().flat_map(line => line.split_text("\r"))
+  for line in lines.filter(line => line.words().first() is some(word) and word != "#") {
     laws.push(parse_law(signature, line.trim()))
   }
 
@@ -41,7 +43,9 @@ internal fn parse_laws(signature: Signature, text: Str) -> List<Law> fails LawEr
 
 // The lines that are neither blank nor comments.
 internal spec fn law_lines(text: Str) -> [Str] {
-  text.lines().filter(line => not line.word_list().is_empty() and line.word_list()[0] != "#")
+  text.lines()
+    .flat_map(line => line.split_text("\r"))
+    .filter(line => not line.word_list().is_empty() and line.word_list()[0] != "#")
 }
 
 internal fn parse_law(signature: Signature, text: Str) -> Law fails LawError {
