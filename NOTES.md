@@ -28,6 +28,8 @@
     left out because it follows from those that I'm given.
 13. A simplified counterexample still breaks its law, and has the same sides failing as the trial that it
     came from.
+14. Whatever my comparison allows, every law that I'm given passes every trial, and a replay passes only
+    a law that does.
 
 ## Other rules that a user would notice
 - Laws come in order of their larger side, which is on the left. Within a size, those with more
@@ -47,7 +49,8 @@
   alike is built on.
 - A replay runs neither side of a law on values that don't meet its condition, whether they're a trial's
   or simpler ones.
-- The comparison is a test for sameness, and not an order.
+- The comparison is a test for sameness, and not an order. A search may miss laws unless two values that
+  are the same as a third are always the same as each other.
 - One success is enough for a replay of a law that says `unless both fail`, and one trial that meets
   a law's condition is enough too, though a search asks for `min_successes`.
 - Pruning reasons as if nothing failed, so the kept laws can miss a change in when the code fails.

@@ -19,7 +19,8 @@ pub trait Subject: Owned {
     panic("`{name}` is described as a condition, but the subject has no `evaluate_condition`")
   }
 
-  // Says whether two values of one type count as the same.
+  // Says whether two values of one type count as the same. A search may miss laws unless two values
+  // that are the same as a third are always the same as each other, which a tolerance breaks.
   is_same(self, a: Self.Value, b: Self.Value) -> Bool uses nothing
 
   // An optional hash, which speeds up a search that meets many different values. Values that count

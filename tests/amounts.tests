@@ -4,7 +4,7 @@ import laws { Condition, Function, Lab, Signature, Subject, Type }
 import random
 import ./invoices { Way, simpler_amounts }
 
-pub data Amounts { way: Way = :usual }
+pub data Amounts { way: Way = :usual, tolerance: Int = 0 }
 
 pub Amounts is Subject {
   fn evaluate(self, name: Str, arguments: [Int]) -> Int? {
@@ -14,6 +14,8 @@ pub Amounts is Subject {
       ("/", [a, b]) => if b == 0 { none } else { a / b }
       ("%", [a, b]) => if b == 0 { none } else { a % b }
       ("refund", [a, b]) => if b < a { a - b } else { none }
+      ("vat", [a]) => (a * 20 + 50) / 100
+      ("discount", [a]) => (a * 90 + 50) / 100
       else => panic("{name} can't take {arguments}")
     }
   }
@@ -26,11 +28,15 @@ pub Amounts is Subject {
     }
   }
 
-  fn is_same(self, a: Int, b: Int) -> Bool { a == b }
+  fn is_same(self, a: Int, b: Int) -> Bool { (a - b).abs() <= @tolerance }
 
   fn simpler_values(self, _type_name: Str, amount: Int) -> List<Int> {
     simpler_amounts(amount, @way)
   }
+}
+
+fn parameters(name: Str) -> List<Text> {
+  if name is "vat" | "discount" { ["Amount"] } else { ["Amount", "Amount"] }
 }
 
 // Describes the functions and conditions that are named, with spaces between them. Each trial has a
@@ -42,11 +48,10 @@ pub fn amounts_lab(
   subject: Amounts = Amounts {},
 ) -> Lab<Amounts> {
   variables: List<Text> = ["a", "b", "c"]
-  takes: List<Text> = ["Amount", "Amount"]
   signature = Signature(
     [Type { name: "Amount", variables: variables[..trials[0].size] }],
-    functions.words().map(name => Function { name, takes, returns: "Amount" }),
-    conditions.words().map(name => Condition { name, takes }),
+    functions.words().map(name => Function { name, takes: parameters(name), returns: "Amount" }),
+    conditions.words().map(name => Condition { name, takes: parameters(name) }),
   ) catch e {
     panic("{e}")
   }
