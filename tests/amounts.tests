@@ -14,6 +14,8 @@ pub Amounts is Subject {
       ("/", [a, b]) => if b == 0 { none } else { a / b }
       ("%", [a, b]) => if b == 0 { none } else { a % b }
       ("refund", [a, b]) => if b < a { a - b } else { none }
+      ("fee", [_]) => 2
+      ("join", [a, b]) => if a <= 2 or b <= 2 { a + b } else { a }
       ("vat", [a]) => (a * 20 + 50) / 100
       ("discount", [a]) => (a * 90 + 50) / 100
       else => panic("{name} can't take {arguments}")
@@ -36,7 +38,7 @@ pub Amounts is Subject {
 }
 
 fn parameters(name: Str) -> List<Text> {
-  if name is "vat" | "discount" { ["Amount"] } else { ["Amount", "Amount"] }
+  if name is "fee" | "vat" | "discount" { ["Amount"] } else { ["Amount", "Amount"] }
 }
 
 // Describes the functions and conditions that are named, with spaces between them. Each trial has a

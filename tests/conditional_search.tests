@@ -81,6 +81,13 @@ test "the law of remainders is found on any seed, whichever condition comes firs
     .has(if is_tied { "a % b = a if a <= b" } else { "a % b = a if a < b" })
 }
 
+test "an equation isn't given again under the same condition with its variables swapped" {
+  options = Options { max_size: 3, max_condition_size: 4, pruning_effort: each(100, 0) }
+  found = amounts_lab("fee join", "<=", combinations(2)).discover(options)
+  expect found.ending == :complete
+  expect texts(found) == ["fee(a) = fee(b)", "join(a, b) = join(b, a) if b <= fee(a)"]
+}
+
 test "with no room for a condition, the search is the one with none described" {
   options = Options { max_size: 5, max_condition_size: each(0, 1, 2) }
   expect billing_lab().discover(options) == billing_lab(conditions: "").discover(options)
