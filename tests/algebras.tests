@@ -438,6 +438,30 @@ fn is_conditional_case(law: Law, general: Law) -> Bool {
   )
 }
 
+fn replaced(expression: Expression, needs: [(Text, Expression)]) -> Expression {
+  match expression {
+    :variable(name) => needs.first_where(need => need.0 == name)?.1 else expression
+    :call(name, arguments) => :call(name, arguments.map(argument => replaced(argument, needs)))
+  }
+}
+
+// Lists what the general law's condition becomes, for each replacement that gives the law's sides.
+// Between a law and itself, those are the swaps of variables that leave its equation the same.
+fn conditions_given(law: Law, general: Law) -> List<Expression?> {
+  pattern = Expression.call(general.type_name, [general.left, general.right])
+  [(law.left, law.right), (law.right, law.left)]
+    .filter_map(((a, b)) => demands(pattern, :call(law.type_name, [a, b])))
+    .filter(needs => needs.all(one => needs.all(other => one.0 != other.0 or one.1 == other.1)))
+    .map(needs => general.condition.map(call => replaced(call, needs)))
+}
+
+// Says whether the general law gives this one's equation, under a condition that's at least as
+// wide.
+fn is_covered(law: Law, general: Law, algebra: Algebra, trials: [Assignment]) -> Bool {
+  conditions_given(law, general)
+    .any(wide => conditions_given(law, law).any(own => is_within(own, wide, algebra, trials)))
+}
+
 // If the sides differ in just one argument, returns the law that equates those, and so on inwards.
 fn inner_laws(law: Law) -> List<Law> {
   (:call(name, lefts), :call(other, rights)) = (law.left, law.right) else return []
@@ -467,11 +491,12 @@ test "each law with a condition needs it, has the evidence, and adds to the othe
       expect not (case.is_pruned
         and inner_laws(law).any(inner => is_conditional_case(inner, earlier)))
 
-      // An equation is always written one way, so its conditions can be compared.
+      // An equation is always written one way, and neither of its conditions includes the other,
+      // however their variables are swapped.
       if is_special_case(law, earlier) and is_special_case(earlier, law) {
         expect law.left == earlier.left and law.right == earlier.right
-        expect not is_within(condition, earlier.condition, algebra, trials)
-        expect not is_within(earlier.condition, condition, algebra, trials)
+        expect not is_covered(law, earlier, algebra, trials)
+        expect not is_covered(earlier, law, algebra, trials)
       }
     }
   }
@@ -537,34 +562,9 @@ test "with no pruning effort, a plain search's equations are found, under their 
   }
 }
 
-fn replaced(expression: Expression, needs: [(Text, Expression)]) -> Expression {
-  match expression {
-    :variable(name) => needs.first_where(need => need.0 == name)?.1 else expression
-    :call(name, arguments) => :call(name, arguments.map(argument => replaced(argument, needs)))
-  }
-}
-
-// Lists what the general law's condition becomes, for each replacement that gives the law's sides.
-// Between a law and itself, those are the swaps of variables that leave its equation the same.
-fn conditions_given(law: Law, general: Law) -> List<Expression?> {
-  pattern = Expression.call(general.type_name, [general.left, general.right])
-  [(law.left, law.right), (law.right, law.left)]
-    .filter_map(((a, b)) => demands(pattern, :call(law.type_name, [a, b])))
-    .filter(needs => needs.all(one => needs.all(other => one.0 != other.0 or one.1 == other.1)))
-    .map(needs => general.condition.map(call => replaced(call, needs)))
-}
-
-// Says whether the general law gives this one's equation, under a condition that's at least as
-// wide.
-fn is_covered(law: Law, general: Law, algebra: Algebra, trials: [Assignment]) -> Bool {
-  conditions_given(law, general)
-    .any(wide => conditions_given(law, law).any(own => is_within(own, wide, algebra, trials)))
-}
-
 // Searches with all the conditions in a random order, and then with one, two and three of them.
 // Returns the laws that only the later searches account for.
-fn Case.lost_laws(self) -> List<Text> {
-  (algebra, trials) = @conditional_setting()
+fn Case.lost_laws(self, algebra: Algebra, trials: [Assignment]) -> List<Text> {
   options = Options { ..@conditional_options(), max_size: 3, pruning_effort: 0 }
   var rng = random.new(@seed)
   more = lab_of(algebra, trials, rng.sample(conditions, 3)).discover(options)
@@ -582,12 +582,45 @@ test "no law is lost by describing more conditions, or the same ones in another 
   case: Case,
 ) {
   set_time_limit(120s)
-  expect case.lost_laws() == []
+  (algebra, trials) = case.conditional_setting()
+  expect case.lost_laws(algebra, trials) == []
 }
 
 test "a law isn't lost to a condition that's met more often, but not on all of its trials" {
   case = Case { seed: 17, a: 3, b: 2, is_partial: false, trials: 1, is_pruned: false, budget: none }
-  expect case.lost_laws() == []
+  (algebra, trials) = case.conditional_setting()
+  expect case.lost_laws(algebra, trials) == []
+}
+
+// Makes `x + y = y + x` true of most values, so that it's found under many conditions.
+fn nearly_commutative(take algebra: Algebra, case: Case) -> Algebra {
+  var rng = random.new(case.seed), tables = algebra.tables
+  for arguments, number in algebra.tables["+"] {
+    if arguments[0] < arguments[1] and rng.chance(0.7) {
+      tables["+"][arguments.reversed()] = number
+    }
+  }
+
+  Algebra { ..algebra, tables }
+}
+
+test "an equation whose variables can be swapped is only given under its widest conditions" (
+  case: Case,
+) {
+  set_time_limit(120s)
+  (plain, trials) = case.conditional_setting()
+  algebra = nearly_commutative(plain, case)
+  options = Options { ..case.conditional_options(), max_size: 3 }
+  found = lab_of(algebra, trials, conditions).discover(options).laws
+  for _, laws in found.group_by(law => (law.left, law.right)) {
+    repeats = laws.filter(
+      law => laws.any(other => other != law and is_covered(law, other, algebra, trials))
+    )
+    expect repeats.map(law => "{law}") == []
+  }
+
+  // If a narrower condition had stayed, a search with just the wider one would show it.
+  expect case.lost_laws(algebra, trials) == []
 }
 
 test "a search with conditions repeats, reads back, and keeps to its limits" (case: Case) {
