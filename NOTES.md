@@ -38,9 +38,12 @@
   conditions were described.
 - A law is only found with a condition that it needs, that's met on `min_successes` trials, and whose
   variables are all in its sides. So with no more trials than that, none is.
-- An equation isn't given under two conditions if one is met on all the trials that the other is. The
-  wider one stays. Of two that are met on the same trials, the shorter stays, or else the one that
-  was described first.
+- An equation isn't given under two conditions if one is met on all the trials that the other is, with
+  the variables of either or both swapped in any way that leaves it the same equation. The wider one
+  stays. Of two that are met on the same trials as they're written, the shorter stays, or else the one
+  that was described first. If it takes a swap to make them the same, the one that was found first stays.
+- If swaps make each of several conditions narrower than the next, in a circle, the one that was found last
+  is left out. Its law then follows from those that stay, but perhaps only in two steps or more.
 - Two laws have the same equation if their sides are the same, either way round, once the variables are
   renamed. Equations that only other laws make the same, such as `cap(a, b) = a` and `cap(b, a) = a`, are
   left to pruning.

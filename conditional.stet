@@ -6,10 +6,11 @@ import ./expressions { Expression, Law }
 import ./groups { Groups }
 import ./proposals { propose }
 import ./pruning { Rules }
-import ./renaming { renamed }
+import ./renaming { renamed, turned }
 import ./search { Options }
 import ./signatures { Signature }
 import ./trials { Subject, Trials }
+import ./widest { widest }
 
 // A search on some of the trials, and the calls of conditions that are met on just those.
 internal type Subsearch<S: Subject> { calls: List<Expression>, groups: Groups<S> }
@@ -37,7 +38,7 @@ internal fn propose_conditional<S: Subject>(
   rules: Rules,
   options: Options,
   edit budget: Budget,
-) -> Set<Law> {
+) -> List<Law> {
   proved require conditions.are_usable(signature, trials, options.min_successes)
   proved require are_under(subsearches, signature, conditions)
 
@@ -47,6 +48,7 @@ internal fn propose_conditional<S: Subject>(
   }
 
   claim has_every_widening(result)
+  claim every widest(_, _, _, _) returned found { found == result }
   claim every renamed(_, _) returned narrow { narrow.condition is not none }
   claim budget.continues(old budget)
   claim budget.spent == old budget.spent + Groups.place.calls.size
@@ -75,15 +77,15 @@ internal fn propose_conditional<S: Subject>(
     }
   }
 
-  proposals
+  widest(signature, trials, conditions, proposals.keys())
 }
 
 // Sides of one size may be found either way round. This always picks the same way, or an equation
 // could be given under a narrow condition one way, and under a wider one the other.
 fn oriented(signature: Signature, law: Law) -> Law {
   if law.left.symbol_count() > law.right.symbol_count() { return law }
-  turned = renamed(signature, Law { ..law, left: law.right, right: law.left })
-  if rank(turned) < rank(law) { turned } else { law }
+  other = turned(signature, law)
+  if rank(other) < rank(law) { other } else { law }
 }
 
 fn rank(law: Law) -> (Int, Text) { (law.left.depth(), "{law.left} = {law.right}") }
@@ -109,8 +111,11 @@ internal spec fn are_under<S: Subject>(
   }
 }
 
-spec fn has_every_widening(proposals: Set<Law>) -> Bool {
+// Each equation that was put under a condition is still under one.
+spec fn has_every_widening(proposals: [Law]) -> Bool {
   every Conditions.widened(_, _, _) returned found {
-    every proposal in found { proposals.has(proposal) }
+    every law in found {
+      any proposal in proposals { proposal.equation() == law.equation() }
+    }
   }
 }

@@ -115,8 +115,16 @@ internal fn Conditions.ensures(self, law: Law, other: Expression) -> Bool {
   @met.get(own) is some(narrow) and @met.get(other) is some(wide) and wide.has_all(narrow)
 }
 
-// Puts a proposal's equation under each of the widest conditions that include the proposal's own,
-// have no variables but the sides', and make it hold. Returns no laws if no condition is needed.
+// Returns the trials that meet a law's condition. Renaming its variables can give a call that
+// wasn't listed, and only then is it run.
+internal fn Conditions.meeting<S: Subject>(self, trials: Trials<S>, law: Law) -> BitSet {
+  call = law.condition else panic("the law has a condition")
+  @met.get(call) else BitSet.of(trials.meeting(call))
+}
+
+// Puts a proposal's equation under each condition that includes the proposal's own, has no
+// variables but the sides', and makes it hold. The widest come first. Returns no laws if none is
+// needed.
 internal fn Conditions.widened<S: Subject>(self, trials: Trials<S>, proposal: Law) -> List<Law> {
   claim every law in result {
     law.condition is some(call)
@@ -125,9 +133,9 @@ internal fn Conditions.widened<S: Subject>(self, trials: Trials<S>, proposal: La
       and is_called_for(law, trials)
   }
 
-  equation = Law { ..proposal, condition: none }
+  equation = proposal.equation()
   if trials.judge(Law { ..equation, may_fail: true }) is :passed { return [] }
-  narrow = BitSet.of(trials.meeting(proposal.condition else return []))
+  narrow = @meeting(trials, proposal)
   agreed = trials.agreeing(equation)
   variables = equation.variables()
   var laws = List<Law>()
@@ -135,10 +143,7 @@ internal fn Conditions.widened<S: Subject>(self, trials: Trials<S>, proposal: La
     if met.has_all(narrow)
         and agreed.has_all(met)
         and call.variables().all(name => variables.has(name)) {
-      law = Law { ..equation, condition: call }
-      if not laws.any(wider => wider.condition is some(other) and @ensures(law, other)) {
-        laws.push(law)
-      }
+      laws.push(Law { ..equation, condition: call })
     }
   }
 

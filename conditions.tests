@@ -97,6 +97,7 @@ test "a condition ensures just those that are met on all its trials" {
 
 test "widening a condition loses none of its trials" {
   signature = signature_with("both_low both_high")
-  law = parse_law(signature, each("x = y if both_low(x, y)", "x = y if both_high(x, y)"))
-  expect conditions_of(signature).widened(trials_for(signature), law) == [law]
+  name = each("both_low", "both_high")
+  laws = ["x, y", "y, x"].map(arguments => parse_law(signature, "x = y if {name}({arguments})"))
+  expect conditions_of(signature).widened(trials_for(signature), laws[0]) == laws
 }

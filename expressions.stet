@@ -32,6 +32,8 @@ internal fn Expression.depth(self) -> Int {
   1 + deepest
 }
 
+internal fn Law.equation(self) -> Law { Law { ..self, condition: none } }
+
 // Returns the names of a law's variables, in the order that a reader meets them.
 pub fn Law.variables(self) -> List<Text> {
   claim every name: Text { result.has(name) == @mentions(name) }

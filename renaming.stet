@@ -18,6 +18,11 @@ internal fn renamed(signature: Signature, law: Law) -> Law {
   }
 }
 
+// The same law with its sides the other way round, and its variables renamed to suit.
+internal fn turned(signature: Signature, law: Law) -> Law {
+  renamed(signature, Law { ..law, left: law.right, right: law.left })
+}
+
 // `names` has each of the expression's variables, in the order that they're to be renamed.
 internal fn with_first_names(
   signature: Signature,

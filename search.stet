@@ -14,6 +14,7 @@ import ./reading { deepest_nesting }
 import ./renaming { renamed }
 import ./signatures { Signature }
 import ./trials { Subject, TrialCount, Trials }
+import ./widest { widest }
 
 // A larger expression might be nested too deeply to be read back.
 pub type SymbolCount = Int where 1 <= it <= deepest_nesting
@@ -135,7 +136,7 @@ internal fn discover<S: Subject>(
       options,
       edit budget,
     )
-    preferred = plain.keys().sorted_by(preference) + conditional.keys().sorted_by(brevity)
+    preferred = plain.keys().sorted_by(preference) + conditional.sorted_by(brevity)
     prove every proposal in preferred {
       signature.fits(proposal)
         and (proposal.condition is none or is_warranted(proposal, trials, options.min_successes))
@@ -281,12 +282,12 @@ internal spec fn has_no_typed_instances(signature: Signature, laws: [Law]) -> Bo
 }
 
 // Each proposal that has been made was given to `new_law`, unless it's one of those still waiting.
-// One with a condition is made when it's widened.
+// One with a condition is made when it's chosen as one of the widest.
 spec fn has_considered_all_but(waiting: [Law]) -> Bool {
   not (any renamed(_, _) returned proposal {
     proposal.condition is none and not (waiting.has(proposal) or new_law(proposal: proposal) called)
   })
-    and not (any Conditions.widened(_, _, _) returned found {
+    and not (any widest(_, _, _, _) returned found {
       any proposal in found {
         not (waiting.has(proposal) or new_law(proposal: proposal) called)
       }

@@ -1,0 +1,89 @@
+// Chooses the widest of the conditions that an equation holds under.
+
+import bitset { BitSet }
+import ./conditions { Conditions }
+import ./expressions { Law }
+import ./renaming { turned }
+import ./signatures { Signature }
+import ./trials { Subject, Trials }
+
+// The trials that meet a law's condition as it's written, and with its variables swapped so as to
+// leave the equation the same. A swap can only do that by turning each side into the other, so
+// there's at most one. If there's none, the two sets are the same.
+data Reach { law: Law, written: BitSet, swapped: BitSet }
+
+// Leaves out each law whose equation is also under a condition that's at least as wide. An equation
+// has to be written the same way in all its laws. The rest keep their order.
+internal fn widest<S: Subject>(
+  signature: Signature,
+  trials: Trials<S>,
+  conditions: Conditions,
+  laws: [Law],
+) -> List<Law> {
+  var kept = Set<Law>()
+  for _, rivals in laws.group_by(law => law.equation()) {
+    for reach in widest_reaches(rivals.map(law => reach_of(signature, trials, conditions, law))) {
+      kept.add(reach.law)
+    }
+  }
+
+  laws.filter(law => kept.has(law))
+}
+
+fn reach_of<S: Subject>(
+  signature: Signature,
+  trials: Trials<S>,
+  conditions: Conditions,
+  law: Law,
+) -> Reach {
+  other = turned(signature, law)
+  written = conditions.meeting(trials, law)
+  is_symmetric = other.left == law.left and other.right == law.right
+  Reach {
+    law,
+    written,
+    swapped: if is_symmetric { conditions.meeting(trials, other) } else { written },
+  }
+}
+
+// Takes the first that has none wider, drops those that it includes, and starts again. Sorting
+// wouldn't do, since a condition can be met on more trials than another as it's written, and on
+// fewer when it's swapped.
+fn widest_reaches(take reaches: List<Reach>) -> List<Reach> {
+  var rest = reaches, kept = List<Reach>()
+  while not rest.is_empty() {
+    decreases rest.size
+
+    at = rest.find_where(reach => not rest.any(other => other.is_wider_than(reach))) else {
+      // By chance, each is narrower than another, so any of them can go.
+      _ = rest.pop()
+      continue
+    }
+
+    chosen = rest.remove(at)
+    rest.retain(other => not chosen.includes(other))
+    kept.push(chosen)
+  }
+
+  kept
+}
+
+fn Reach.includes(self, other: Reach) -> Bool { @compares(other, (own, its) => own.has_all(its)) }
+
+// Two conditions that the same trials meet as they're written are tied, even if they differ when
+// swapped.
+fn Reach.is_wider_than(self, other: Reach) -> Bool {
+  @exceeds(other) and not other.exceeds(self) and @written.key() != other.written.key()
+}
+
+fn Reach.exceeds(self, other: Reach) -> Bool {
+  @compares(other, (own, its) => own.has_all(its) and not its.has_all(own))
+}
+
+// Says whether the test passes with either condition swapped, or both, or neither.
+fn Reach.compares(self, other: Reach, passes: fn(BitSet, BitSet) -> Bool) -> Bool {
+  passes(@written, other.written)
+    or passes(@written, other.swapped)
+    or passes(@swapped, other.written)
+    or passes(@swapped, other.swapped)
+}
