@@ -1,7 +1,8 @@
 // Proposes laws with conditions, by repeating the search on the trials that meet each condition.
 
+import bitset { BitSet }
 import ./budgets { Budget }
-import ./conditions { Conditions, is_called_for }
+import ./conditions { Conditions, is_called_for, partial_agreement }
 import ./expressions { Expression, Law }
 import ./groups { Groups }
 import ./proposals { propose }
@@ -57,6 +58,9 @@ internal fn propose_conditional<S: Subject>(
   claim before Trials.meeting(_, call) { signature.is_condition(call) }
 
   var proposals = Set<Law>()
+
+  // One equation may be proposed under hundreds of conditions, and is only run once.
+  var agreements = Map<Law, BitSet?>()
   for edit subsearch in subsearches {
     invariant are_under(subsearches, signature, conditions)
     invariant every proposal in proposals {
@@ -73,7 +77,12 @@ internal fn propose_conditional<S: Subject>(
         signature.fits(proposal) and is_warranted(proposal, trials, options.min_successes)
       }
 
-      proposals.extend(conditions.widened(trials, oriented(signature, narrow)))
+      law = oriented(signature, narrow)
+      equation = law.equation()
+      if not agreements.has(equation) { agreements[equation] = partial_agreement(trials, equation) }
+      if agreements[equation] is some(agreed) {
+        proposals.extend(conditions.widened(trials, law, agreed))
+      }
     }
   }
 
@@ -113,7 +122,7 @@ internal spec fn are_under<S: Subject>(
 
 // Each equation that was put under a condition is still under one.
 spec fn has_every_widening(proposals: [Law]) -> Bool {
-  every Conditions.widened(_, _, _) returned found {
+  every Conditions.widened(_, _, _, _) returned found {
     every law in found {
       any proposal in proposals { proposal.equation() == law.equation() }
     }

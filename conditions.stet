@@ -122,10 +122,22 @@ internal fn Conditions.meeting<S: Subject>(self, trials: Trials<S>, law: Law) ->
   @met.get(call) else BitSet.of(trials.meeting(call))
 }
 
+// Returns the trials on which an equation's sides agree, or none if it needs no condition.
+internal fn partial_agreement<S: Subject>(trials: Trials<S>, equation: Law) -> BitSet? {
+  if trials.judge(Law { ..equation, may_fail: true }) is :passed { return none }
+  trials.agreeing(equation)
+}
+
 // Puts a proposal's equation under each condition that includes the proposal's own, has no
-// variables but the sides', and makes it hold. The widest come first. Returns no laws if none is
-// needed.
-internal fn Conditions.widened<S: Subject>(self, trials: Trials<S>, proposal: Law) -> List<Law> {
+// variables but the sides', and is only met on trials where they agree. The widest come first.
+internal fn Conditions.widened<S: Subject>(
+  self,
+  trials: Trials<S>,
+  proposal: Law,
+  agreed: BitSet,
+) -> List<Law> {
+  proved require not trials.holds(Law { ..proposal, condition: none, may_fail: true })
+
   claim every law in result {
     law.condition is some(call)
       and @has(call)
@@ -134,9 +146,7 @@ internal fn Conditions.widened<S: Subject>(self, trials: Trials<S>, proposal: La
   }
 
   equation = proposal.equation()
-  if trials.judge(Law { ..equation, may_fail: true }) is :passed { return [] }
   narrow = @meeting(trials, proposal)
-  agreed = trials.agreeing(equation)
   variables = equation.variables()
   var laws = List<Law>()
   for call, met in @met {

@@ -99,5 +99,6 @@ test "widening a condition loses none of its trials" {
   signature = signature_with("both_low both_high")
   name = each("both_low", "both_high")
   laws = ["x, y", "y, x"].map(arguments => parse_law(signature, "x = y if {name}({arguments})"))
-  expect conditions_of(signature).widened(trials_for(signature), laws[0]) == laws
+  trials = trials_for(signature)
+  expect conditions_of(signature).widened(trials, laws[0], trials.agreeing(laws[0])) == laws
 }

@@ -68,6 +68,12 @@ fn main() {
     panic("scramble gave {sifted} with conditions")
   }
 
+  // Many conditions are met on the same trials, so each equation is proposed under them all.
+  shared_sums = search("+", 2, max_condition_size: 11)
+  if shared_sums.laws != sums.laws or shared_sums.ending is not :out_of_budget(_) {
+    panic("+ gave {shared_sums} with conditions")
+  }
+
   // Listing the conditions takes the whole budget.
   if search("+", 2, max_condition_size: 100).ending != :out_of_budget(1) {
     panic("the largest conditions didn't use up the budget")
