@@ -1,9 +1,7 @@
 # Notes
 
 ## Open questions about the spec
-- **Is a law that's only broken by failing on every trial simplified?** It's taken that it isn't. It says
-  `unless both fail`, so no one trial breaks it, and there's nothing to start from. It's shown with the
-  first trial's own values, and no simpler ones are asked for.
+None.
 
 ## Rules that must always hold
 1. Every law that I'm given passes every trial of the run that found it.
@@ -78,6 +76,8 @@
 - A change isn't kept if the law's condition is no longer met, or if a side now fails that didn't, or the
   other way round. It still counts as tried, and so does one that repeats an earlier change or changes
   nothing.
+- A law that says `unless both fail`, and is only broken by failing on every trial, isn't simplified. It's
+  shown with the first trial's own values, and no simpler ones are asked for.
 - A search never asks for simpler values, and nor does the replay of a law that passes.
 - A name can't be empty, `=` or `#`, begin with a byte order mark, or have a space, a comma or a
   parenthesis. Any other is allowed, even `if`. A condition can't share a name with a function or a
