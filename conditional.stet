@@ -63,6 +63,8 @@ internal fn propose_conditional<S: Subject>(
   var agreements = Map<Law, BitSet?>()
   for edit subsearch in subsearches {
     invariant are_under(subsearches, signature, conditions)
+    invariant are_partial(agreements, trials)
+    invariant has_every_widening_in(proposals)
     invariant every proposal in proposals {
       signature.fits(proposal) and is_warranted(proposal, trials, options.min_successes)
     }
@@ -73,6 +75,8 @@ internal fn propose_conditional<S: Subject>(
       propose(edit subsearch.groups, trials, subsearch.calls, size, rules, options, edit budget)
 
     for narrow in narrow_proposals {
+      invariant are_partial(agreements, trials)
+      invariant has_every_widening_in(proposals)
       invariant every proposal in proposals {
         signature.fits(proposal) and is_warranted(proposal, trials, options.min_successes)
       }
@@ -80,9 +84,12 @@ internal fn propose_conditional<S: Subject>(
       law = oriented(signature, narrow)
       equation = law.equation()
       if not agreements.has(equation) { agreements[equation] = partial_agreement(trials, equation) }
-      if agreements[equation] is some(agreed) {
-        proposals.extend(conditions.widened(trials, law, agreed))
-      }
+      agreed = agreements[equation] else continue
+      wide_laws = conditions.widened(trials, law, agreed)
+      prove signature.fits(law)
+      prove every wide in wide_laws { signature.fits(wide) }
+      prove every wide in wide_laws { is_warranted(wide, trials, options.min_successes) }
+      proposals.extend(wide_laws)
     }
   }
 
@@ -117,6 +124,19 @@ internal spec fn are_under<S: Subject>(
     subsearch.groups.catalog.signature == signature
       and not subsearch.calls.is_empty()
       and every call in subsearch.calls { conditions.has(call) }
+  }
+}
+
+// An equation only has a set of trials here if it needs a condition.
+spec fn are_partial<S: Subject>(agreements: Map<Law, BitSet?>, trials: Trials<S>) -> Bool {
+  every equation, agreed in agreements {
+    if agreed is not none { not trials.holds(Law { ..equation, may_fail: true }) }
+  }
+}
+
+spec fn has_every_widening_in(proposals: Set<Law>) -> Bool {
+  every Conditions.widened(_, _, _, _) returned found {
+    every law in found { proposals.has(law) }
   }
 }
 

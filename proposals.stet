@@ -32,6 +32,10 @@ internal fn propose<S: Subject>(
   }
 
   claim every renamed(_, _) returned proposal { result.has(proposal) }
+  claim every renamed(_, _) returned proposal {
+    (proposal.condition is none) == conditions.is_empty()
+  }
+
   claim budget.continues(old budget)
   claim budget.spent == old budget.spent + Groups.place.calls.size
   claim if (old groups).has_finished(size - 1) {

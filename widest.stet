@@ -3,7 +3,7 @@
 import bitset { BitSet }
 import ./conditions { Conditions }
 import ./expressions { Law }
-import ./renaming { turned }
+import ./renaming { renamed, turned }
 import ./signatures { Signature }
 import ./trials { Subject, Trials }
 
@@ -20,11 +20,28 @@ internal fn widest<S: Subject>(
   conditions: Conditions,
   laws: [Law],
 ) -> List<Law> {
+  proved require every law in laws { law.condition is not none }
+
+  claim every renamed(_, _) returned other { other.condition is not none }
+  claim every law in result { laws.has(law) }
+  claim every law in laws {
+    any other in result { other.equation() == law.equation() }
+  }
+
   var kept = Set<Law>()
-  for _, rivals in laws.group_by(law => law.equation()) {
-    for reach in widest_reaches(rivals.map(law => reach_of(signature, trials, conditions, law))) {
-      kept.add(reach.law)
+  by_equation = laws.group_by(law => law.equation())
+  for equation, rivals in by_equation {
+    invariant every law in laws {
+      _rest.has(law.equation())
+        or any other in laws { kept.has(other) and other.equation() == law.equation() }
     }
+
+    chosen = widest_reaches(rivals.map(law => reach_of(signature, trials, conditions, law)))
+    kept.extend(chosen.map(reach => reach.law))
+    prove rivals.has(chosen[0].law)
+    prove laws.has(chosen[0].law)
+      and chosen[0].law.equation() == equation
+      and kept.has(chosen[0].law)
   }
 
   laws.filter(law => kept.has(law))
@@ -36,6 +53,8 @@ fn reach_of<S: Subject>(
   conditions: Conditions,
   law: Law,
 ) -> Reach {
+  claim result.law == law
+
   other = turned(signature, law)
   written = conditions.meeting(trials, law)
   is_symmetric = other.left == law.left and other.right == law.right
@@ -49,9 +68,23 @@ fn reach_of<S: Subject>(
 // Takes the first that has none wider, drops those that it includes, and starts again. Sorting
 // wouldn't do, since a condition can be met on more trials than another as it's written, and on
 // fewer when it's swapped.
-fn widest_reaches(take reaches: List<Reach>) -> List<Reach> {
-  var rest = reaches, kept = List<Reach>()
+fn widest_reaches(reaches: [Reach]) -> List<Reach> {
+  claim every reach in result {
+    any given in reaches { given.law == reach.law }
+  }
+
+  claim result.is_empty() == reaches.is_empty()
+
+  var rest = copy reaches, kept = List<Reach>()
   while not rest.is_empty() {
+    invariant every reach in rest {
+      any given in reaches { given.law == reach.law }
+    }
+
+    invariant every reach in kept {
+      any given in reaches { given.law == reach.law }
+    }
+
     decreases rest.size
 
     at = rest.find_where(reach => not rest.any(other => other.is_wider_than(reach))) else {
