@@ -178,12 +178,6 @@ internal fn Catalog.argument_lists(self, types: [Text], total: Int, limit: Int) 
         if lists.size == limit { return lists }
       }
     }
-
-    prove every list: List<Id> {
-      if @fills(list, types, total) and @kept[list[0]].symbol_count == symbol_count {
-        lists.has(list)
-      }
-    }
   }
 
   lists

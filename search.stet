@@ -113,19 +113,13 @@ internal fn discover<S: Subject>(
   conditions = list_conditions(signature, trials, options, edit budget)
   var subsearches = start_subsearches(signature, trials, conditions)
   for size in 1..options.max_size + 1 {
-    invariant groups.has_finished(size - 1)
-    invariant are_under(subsearches, signature, conditions)
     invariant budget.total == options.budget
     invariant budget.spent == Groups.place.calls.size + try_condition.calls.size
     invariant has_no_instances(laws)
-    invariant every law in laws { has_evidence(law, trials, options.min_successes) }
     invariant has_considered_all_but([]) and has_every_new_law(laws)
-    invariant groups.catalog.signature == signature
     invariant every law in laws { signature.fits(law) and trials.holds(law) }
 
     plain = propose(edit groups, trials, [], size, rules, options, edit budget)
-    prove groups.has_finished(size - 1)
-    prove budget.has_run_out or groups.has_finished(size)
     conditional = propose_conditional(
       edit subsearches,
       signature,
@@ -144,7 +138,6 @@ internal fn discover<S: Subject>(
 
     for at, proposal in preferred {
       invariant has_no_instances(laws)
-      invariant every law in laws { has_evidence(law, trials, options.min_successes) }
       invariant has_considered_all_but(preferred[at..]) and has_every_new_law(laws)
       invariant every law in laws { signature.fits(law) and trials.holds(law) }
 

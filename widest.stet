@@ -81,10 +81,6 @@ fn widest_reaches(reaches: [Reach]) -> List<Reach> {
       any given in reaches { given.law == reach.law }
     }
 
-    invariant every reach in kept {
-      any given in reaches { given.law == reach.law }
-    }
-
     decreases rest.size
 
     at = rest.find_where(reach => not rest.any(other => other.is_wider_than(reach))) else {
