@@ -1,7 +1,7 @@
 // The search for laws: enumerate, group, prune and confirm, a size at a time.
 
 import ./budgets { Budget }
-import ./conditional { are_under, is_warranted, propose_conditional, start_subsearches }
+import ./conditional { is_warranted, propose_conditional, start_subsearches }
 import ./conditions { Conditions, list_conditions, try_condition }
 import ./expressions { Law }
 import ./groups { Groups }
@@ -113,6 +113,8 @@ internal fn discover<S: Subject>(
   conditions = list_conditions(signature, trials, options, edit budget)
   var subsearches = start_subsearches(signature, trials, conditions)
   for size in 1..options.max_size + 1 {
+    // So a search that stops in this size has finished all the smaller ones.
+    invariant groups.has_finished(size - 1)
     invariant budget.total == options.budget
     invariant budget.spent == Groups.place.calls.size + try_condition.calls.size
     invariant has_no_instances(laws)
