@@ -3,6 +3,7 @@
 
 import laws { Condition, Expression, Function, Lab, Law, Options, Signature, Subject, Type }
 import random
+import ./labs { lab_with_trials }
 
 // A value of the type named `sort`.
 data Element { sort: Text, number: Int }
@@ -100,10 +101,13 @@ fn every_assignment(sizes: Map<Text, Int>) -> List<Assignment> {
 }
 
 // A lab whose trials are exactly these.
-fn lab_of(algebra: Algebra, trials: [Assignment], described: [Condition] = []) -> Lab<Algebra> {
-  var values = trials.flat_map(trial => trial.values()).reversed()
+fn algebra_lab(
+  algebra: Algebra,
+  trials: [Assignment],
+  described: [Condition] = [],
+) -> Lab<Algebra> {
   signature = Signature(types, functions, described) catch e { panic("{e}") }
-  Lab(signature, algebra, _ => values.pop() else panic("too many values were drawn"), trials.size)
+  lab_with_trials(signature, algebra, trials.map(trial => trial.values()))
 }
 
 fn value_of(expression: Expression, algebra: Algebra, values: Assignment) -> Element? {
@@ -160,7 +164,7 @@ fn Case.options(self) -> Options {
 
 test "every law passes every trial, and none is a special case of an earlier one" (case: Case) {
   (algebra, trials) = case.setting()
-  found = lab_of(algebra, trials).discover(case.options()).laws
+  found = algebra_lab(algebra, trials).discover(case.options()).laws
   for at, law in found {
     expect trials.all(values => agrees(law, algebra, values))
     expect trials.count(values => value_of(law.left, algebra, values) is not none)
@@ -175,8 +179,8 @@ test "every law passes every trial, and none is a special case of an earlier one
 
 test "a search repeats exactly, and its text replays as the same laws" (case: Case) {
   (algebra, trials) = case.setting()
-  found = lab_of(algebra, trials).discover(case.options())
-  lab = lab_of(algebra, trials)
+  found = algebra_lab(algebra, trials).discover(case.options())
+  lab = algebra_lab(algebra, trials)
   expect lab.discover(case.options()) == found
   expect found.laws.map(law => lab.parse("{law}")) == found.laws
   expect lab.replay_all("{found}") == []
@@ -184,7 +188,7 @@ test "a search repeats exactly, and its text replays as the same laws" (case: Ca
 
 test "a budget is kept to, and changes nothing in the sizes that were finished" (case: Case) {
   (algebra, trials) = case.setting()
-  lab = lab_of(algebra, trials)
+  lab = algebra_lab(algebra, trials)
   full = lab.discover(Options { ..case.options(), budget: 100_000 })
   limited = lab.discover(case.options())
   expect full.ending == :complete
@@ -200,7 +204,7 @@ test "a budget is kept to, and changes nothing in the sizes that were finished" 
 
 test "max_laws only cuts the list short, and the ending says if it did" (case: Case) {
   (algebra, trials) = case.setting()
-  lab = lab_of(algebra, trials)
+  lab = algebra_lab(algebra, trials)
   full = lab.discover(case.options())
   count = full.laws.size
   for max_laws in [0, count / 2, max(count - 1, 0), count] {
@@ -217,8 +221,8 @@ test "max_laws only cuts the list short, and the ending says if it did" (case: C
 test "a replay against other code passes or shows values that break the law" (case: Case) {
   (algebra, trials) = case.setting()
   (changed, _) = Case { ..case, seed: case.seed +% 1 }.setting()
-  lab = lab_of(changed, trials)
-  for law in lab_of(algebra, trials).discover(case.options()).laws {
+  lab = algebra_lab(changed, trials)
+  for law in algebra_lab(algebra, trials).discover(case.options()).laws {
     never_succeeds = trials.all(values => value_of(law.left, changed, values) is none)
     holds = trials.all(values => agrees(law, changed, values)) and not never_succeeds
     :broken(shown) = lab.replay(law) else {
@@ -238,8 +242,8 @@ test "a counterexample's text blames its values just when they break the law" (c
   (algebra, trials) = case.setting()
   var rng = random.new(case.seed)
   changed = random_algebra(sizes_of(case.a, case.b), 0.5, edit rng)
-  found = lab_of(algebra, trials).discover(case.options())
-  for shown in lab_of(changed, trials).replay_all("{found}") {
+  found = algebra_lab(algebra, trials).discover(case.options())
+  for shown in algebra_lab(changed, trials).replay_all("{found}") {
     expect "{shown}".contains("on every trial") == agrees(shown.law, changed, shown.values)
   }
 }
@@ -247,8 +251,8 @@ test "a counterexample's text blames its values just when they break the law" (c
 test "replay_all shows just what replay does, whatever is between the laws" (case: Case) {
   (algebra, trials) = case.setting()
   (changed, _) = Case { ..case, seed: case.seed +% 1 }.setting()
-  lab = lab_of(changed, trials)
-  found = lab_of(algebra, trials).discover(case.options()).laws
+  lab = algebra_lab(changed, trials)
+  found = algebra_lab(algebra, trials).discover(case.options()).laws
   broken = found.filter_map(law => if lab.replay(law) is :broken(shown) { shown } else { none })
   expect broken.all(shown => shown.values.keys() == shown.law.variables())
   for separator in ["\n", "\r\n", " \n\n\t# x = y\n#\n  "] {
@@ -332,7 +336,7 @@ fn plain_search(algebra: Algebra, trials: [Assignment], options: Options) -> (Li
 test "with no pruning effort, a plain search finds the same laws and their instances" (case: Case) {
   (algebra, trials) = case.setting()
   options = Options { ..case.options(), budget: 100_000, pruning_effort: 0 }
-  found = lab_of(algebra, trials).discover(options)
+  found = algebra_lab(algebra, trials).discover(options)
   (equations, tried) = plain_search(algebra, trials, options)
   expect found.expressions_tried == tried
   for law in found.laws { expect equations.has(law) }
@@ -346,7 +350,7 @@ test "the laws catch every change that an unpruned equation would" {
   sizes = sizes_of(2, 2)
   trials = every_assignment(sizes)
   algebra = random_algebra(sizes, 0.0, edit rng)
-  kept = "{lab_of(algebra, trials).discover(Options { max_size: 5 })}"
+  kept = "{algebra_lab(algebra, trials).discover(Options { max_size: 5 })}"
   groups = [1, 2, 3, 4, 5]
     .flat_map(size => every_expression("A", size) + every_expression("B", size))
     .group_by(expression => trials.map(values => value_of(expression, algebra, values)))
@@ -361,7 +365,7 @@ test "the laws catch every change that an unpruned equation would" {
       alike.all(other => value_of(other, changed, values) == first)
     }))
 
-    expect lab_of(changed, trials).replay_all(kept).is_empty() == is_unbroken
+    expect algebra_lab(changed, trials).replay_all(kept).is_empty() == is_unbroken
   }
 }
 
@@ -475,10 +479,10 @@ fn inner_laws(law: Law) -> List<Law> {
 test "each law with a condition needs it, has the evidence, and adds to the others" (case: Case) {
   set_time_limit(120s)
   (algebra, trials) = case.conditional_setting()
-  found = lab_of(algebra, trials, conditions).discover(case.conditional_options())
+  found = algebra_lab(algebra, trials, conditions).discover(case.conditional_options())
   expect found.ending == :complete
   expect found.laws.filter(law => law.condition is none)
-    == lab_of(algebra, trials).discover(case.conditional_options()).laws
+    == algebra_lab(algebra, trials).discover(case.conditional_options()).laws
 
   expect found.laws.map(law => (law.left.symbol_count(), law.condition is not none)).is_sorted()
   for at, law in found.laws {
@@ -544,7 +548,7 @@ test "with no pruning effort, a plain search's equations are found, under their 
   set_time_limit(120s)
   (algebra, trials) = case.conditional_setting(is_exhaustive: true)
   options = Options { ..case.conditional_options(), max_size: 3, pruning_effort: 0 }
-  found = lab_of(algebra, trials, conditions).discover(options).laws
+  found = algebra_lab(algebra, trials, conditions).discover(options).laws
 
   // One naming of a condition's variables is enough.
   for _, namings in simple_conditions().group_by(shape) {
@@ -567,11 +571,11 @@ test "with no pruning effort, a plain search's equations are found, under their 
 fn Case.lost_laws(self, algebra: Algebra, trials: [Assignment]) -> List<Text> {
   options = Options { ..@conditional_options(), max_size: 3, pruning_effort: 0 }
   var rng = random.new(@seed)
-  more = lab_of(algebra, trials, rng.sample(conditions, 3)).discover(options)
+  more = algebra_lab(algebra, trials, rng.sample(conditions, 3)).discover(options)
   if more.ending != :complete { panic("it ended as {more.ending}") }
   [1, 2, 3]
     .flat_map(
-      count => lab_of(algebra, trials, rng.sample(conditions, count)).discover(options).laws
+      count => algebra_lab(algebra, trials, rng.sample(conditions, count)).discover(options).laws
     )
     .filter(law => not more.laws.any(general => is_covered(law, general, algebra, trials)))
     .map(law => "{law}")
@@ -611,7 +615,7 @@ test "an equation whose variables can be swapped is only given under its widest 
   (plain, trials) = case.conditional_setting()
   algebra = nearly_commutative(plain, case)
   options = Options { ..case.conditional_options(), max_size: 3 }
-  found = lab_of(algebra, trials, conditions).discover(options).laws
+  found = algebra_lab(algebra, trials, conditions).discover(options).laws
   for _, laws in found.group_by(law => (law.left, law.right)) {
     repeats = laws.filter(
       law => laws.any(other => other != law and is_covered(law, other, algebra, trials))
@@ -626,7 +630,7 @@ test "an equation whose variables can be swapped is only given under its widest 
 test "a search with conditions repeats, reads back, and keeps to its limits" (case: Case) {
   set_time_limit(120s)
   (algebra, trials) = case.conditional_setting()
-  lab = lab_of(algebra, trials, conditions)
+  lab = algebra_lab(algebra, trials, conditions)
   options = Options { ..case.conditional_options(), max_size: 3 }
   full = lab.discover(options)
   expect full.laws.map(law => lab.parse("{law}")) == full.laws and lab.replay_all("{full}") == []
@@ -653,9 +657,9 @@ test "a replay passes just if some trial meets the condition, and none of those 
   set_time_limit(120s)
   (algebra, trials) = case.conditional_setting()
   (changed, _) = Case { ..case, seed: case.seed +% 1 }.conditional_setting()
-  lab = lab_of(changed, trials, conditions)
+  lab = algebra_lab(changed, trials, conditions)
   options = Options { ..case.conditional_options(), max_size: 3 }
-  for law in lab_of(algebra, trials, conditions).discover(options).laws {
+  for law in algebra_lab(algebra, trials, conditions).discover(options).laws {
     if law.condition is none { continue }
     met = trials.filter(values => meets(law.condition, changed, values))
     first = met.first_where(values => not agrees(law, changed, values))
@@ -726,11 +730,11 @@ test "a replay simplifies as a plain version does, and breaks the same laws" (
   simplifying = with_simpler_values(changed, case, has_circles)
   options = Options { ..case.conditional_options(), max_size: 3 }
   var rng = random.new(case.seed)
-  kept = rng.sample(lab_of(algebra, trials, conditions).discover(options).laws, 6)
+  kept = rng.sample(algebra_lab(algebra, trials, conditions).discover(options).laws, 6)
   text = kept.map(law => "{law}").join("\n")
 
-  firsts = lab_of(changed, trials, conditions).replay_all(text)
-  simplest = lab_of(simplifying, trials, conditions).replay_all(text)
+  firsts = algebra_lab(changed, trials, conditions).replay_all(text)
+  simplest = algebra_lab(simplifying, trials, conditions).replay_all(text)
   expect simplest.map(shown => shown.law) == firsts.map(first => first.law)
   for at, shown in simplest {
     law = shown.law
@@ -750,6 +754,6 @@ test "simpler values change nothing in a search" (case: Case) {
   set_time_limit(120s)
   (algebra, trials) = case.conditional_setting()
   options = Options { ..case.conditional_options(), max_size: 3 }
-  expect lab_of(with_simpler_values(algebra, case, true), trials, conditions).discover(options)
-    == lab_of(algebra, trials, conditions).discover(options)
+  expect algebra_lab(with_simpler_values(algebra, case, true), trials, conditions).discover(options)
+    == algebra_lab(algebra, trials, conditions).discover(options)
 }

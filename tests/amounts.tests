@@ -3,6 +3,7 @@
 import laws { Condition, Function, Lab, Signature, Subject, Type }
 import random
 import ./invoices { Way, simpler_amounts }
+import ./labs { lab_with_trials }
 
 pub data Amounts { way: Way = :usual, tolerance: Int = 0 }
 
@@ -58,8 +59,7 @@ pub fn amounts_lab(
     panic("{e}")
   }
 
-  var values = trials.flat_map(trial => trial).reversed()
-  Lab(signature, subject, _ => values.pop() else panic("too many were drawn"), trials.size)
+  lab_with_trials(signature, subject, trials)
 }
 
 // The 200 trials that a lab would draw from the amounts below the limit.

@@ -1,6 +1,7 @@
 // A billing library for the tests of conditions, whose trials are every combination of 0 to 4.
 
 import laws { Condition, Function, Lab, Signature, Subject, Type }
+import ./labs { lab_with_trials }
 
 // Any of these can be planted in the code.
 pub type Change = full_refund_fails | overdraft_panics | at_most_always_fails
@@ -48,12 +49,6 @@ pub fn billing_lab(
     panic("{e}")
   }
 
-  var values =
-    List.filled_by(125, n => [n / 25, n / 5 % 5, n % 5]).flat_map(trial => trial).reversed()
-  Lab(
-    signature,
-    Billing { change },
-    _ => values.pop() else panic("too many values were drawn"),
-    125,
-  )
+  trials: List<List<Int>> = List.filled_by(125, n => [n / 25, n / 5 % 5, n % 5])
+  lab_with_trials(signature, Billing { change }, trials)
 }

@@ -1,11 +1,8 @@
-import laws { Lab, Law, LawError }
-import ./billing { Billing, billing_lab }
+import laws { Law, LawError }
+import ./billing { billing_lab }
+import ./labs { complaints }
 
 fn parsed(text: Str) -> Law { billing_lab().parse(text) }
-
-fn complaint(lab: Lab<Billing>, law: Law) -> Text {
-  if lab.replay(law) is :broken(shown) { "{shown}" } else { "none" }
-}
 
 test "neither side is run on a trial that doesn't meet the condition" {
   law = parsed(each("refund(a, b) + b = a if b <= a", "a = refund(a, b) + b if b <= a"))
@@ -14,34 +11,35 @@ test "neither side is run on a trial that doesn't meet the condition" {
 
 test "a side that fails where the condition is met breaks the law" {
   lab = billing_lab(change: :full_refund_fails)
-  expect complaint(lab, parsed("refund(a, b) + b = a if b <= a"))
-    == "refund(a, b) + b = a if b <= a is broken when a = 0, b = 0: the left fails, and the right gives 0"
+  expect complaints(lab, "refund(a, b) + b = a if b <= a") == [
+    "refund(a, b) + b = a if b <= a is broken when a = 0, b = 0: the left fails, and the right gives 0",
+  ]
 
-  expect complaint(lab, parsed("refund(a, b) = refund(a, b) if b <= a"))
-    .ends_with("is broken when a = 0, b = 0: the left fails, and the right fails")
+  expect complaints(lab, "refund(a, b) = refund(a, b) if b <= a") == [
+    "refund(a, b) = refund(a, b) if b <= a is broken when a = 0, b = 0: the left fails, and the right fails",
+  ]
 }
 
 test "a counterexample has values for the condition's variables too" {
-  law = parsed("cap(a, b) = a if a <= c")
-  expect complaint(billing_lab(), law)
-    == "cap(a, b) = a if a <= c is broken when a = 1, b = 0, c = 1: the left gives 0, and the right gives 1"
+  law = "cap(a, b) = a if a <= c"
+  expect complaints(billing_lab(), law)
+    == ["{law} is broken when a = 1, b = 0, c = 1: the left gives 0, and the right gives 1"]
 
-  expect billing_lab().replay(law) is :broken(shown) and not shown.is_condition_unmet
+  expect billing_lab().replay(parsed(law)) is :broken(shown) and not shown.is_condition_unmet
 }
 
 test "a law is broken if no trial meets its condition" {
-  law = parsed("cap(a, b) = b if a < a")
-  expect complaint(billing_lab(), law)
-    == "cap(a, b) = b if a < a is broken, since no trial met its condition"
-  :broken(shown) = billing_lab().replay(law) else panic("it passed")
+  law = "cap(a, b) = b if a < a"
+  expect complaints(billing_lab(), law) == ["{law} is broken, since no trial met its condition"]
+  :broken(shown) = billing_lab().replay(parsed(law)) else panic("it passed")
   expect shown.is_condition_unmet and shown.values.is_empty()
 }
 
 test "a condition that fails isn't met" {
-  law = parsed("cap(a, b) = a if a <= b")
-  expect billing_lab().replay(law) == :passed
-  expect complaint(billing_lab(change: :at_most_always_fails), law)
-    == "cap(a, b) = a if a <= b is broken, since no trial met its condition"
+  law = "cap(a, b) = a if a <= b"
+  expect billing_lab().replay(parsed(law)) == :passed
+  expect complaints(billing_lab(change: :at_most_always_fails), law)
+    == ["{law} is broken, since no trial met its condition"]
 }
 
 test "a condition isn't met if its argument fails" {

@@ -1,9 +1,8 @@
 import laws { Condition, Discovery, Function, Lab, Options, Signature, Type }
 import ./amounts { amounts_lab, combinations, drawn }
 import ./billing { billing_lab }
+import ./labs { lab_with_trials, law_texts }
 import ./subjects { Numbers, Value }
-
-fn texts(found: Discovery) -> List<Text> { found.laws.map(law => "{law}") }
 
 fn conditional(found: Discovery) -> List<Text> {
   found.laws.filter(law => law.condition is not none).map(law => "{law}")
@@ -13,14 +12,14 @@ test "laws with conditions are found, and leave the others as they were" {
   functions = each("+ cap refund", "refund cap +", "cap refund +")
   found = billing_lab(functions, each("< <=", "<= <")).discover(Options { max_size: 5 })
   expect found.ending == :complete
-  expect texts(found).has("cap(a, b) = a if a <= b")
-    and texts(found).has("refund(a, b) + b = a if b <= a")
+  expect law_texts(found).has("cap(a, b) = a if a <= b")
+    and law_texts(found).has("refund(a, b) + b = a if b <= a")
   expect found.laws.filter(law => law.condition is none)
     == billing_lab(functions, "").discover(Options { max_size: 5 }).laws
 
   // The first doesn't need its condition, and the second holds under a wider one.
-  expect not texts(found).has("a + b = b + a if a <= b")
-  expect not texts(found).any(text => text.contains(" < "))
+  expect not law_texts(found).has("a + b = b + a if a <= b")
+  expect not law_texts(found).any(text => text.contains(" < "))
 }
 
 test "laws that follow from earlier ones are left out" {
@@ -45,7 +44,7 @@ test "a condition has to be met as often as min_successes asks" {
 
 test "laws with conditions count towards max_laws" {
   found = billing_lab("cap", "<").discover(Options { max_size: 3, min_successes: 50, max_laws: 2 })
-  expect texts(found) == ["cap(a, b) = cap(b, a)", "cap(a, a) = a"]
+  expect law_texts(found) == ["cap(a, b) = cap(b, a)", "cap(a, a) = a"]
   expect found.ending == :too_many_laws(3)
 }
 
@@ -69,7 +68,7 @@ test "of two conditions that the same trials meet, the first stays" {
 test "a condition is searched under, even if one naming of another is met on the same trials" {
   trials = combinations(3).filter(trial => trial[0] != trial[2])
   found = amounts_lab("%", each("<= <", "< <=", "<"), trials).discover(Options { max_size: 3 })
-  expect texts(found) == ["a % b = a if a < b"] and found.ending == :complete
+  expect law_texts(found) == ["a % b = a if a < b"] and found.ending == :complete
 }
 
 test "the law of remainders is found on any seed, whichever condition comes first" {
@@ -77,7 +76,7 @@ test "the law of remainders is found on any seed, whichever condition comes firs
   conditions = each("<= <", "< <=")
   trials = drawn(each(1..=100), 100)
   is_tied = conditions == "<= <" and trials.all(trial => trial[0] != trial[1])
-  expect texts(amounts_lab("%", conditions, trials).discover())
+  expect law_texts(amounts_lab("%", conditions, trials).discover())
     .has(if is_tied { "a % b = a if a <= b" } else { "a % b = a if a < b" })
 }
 
@@ -85,7 +84,7 @@ test "an equation isn't given again under the same condition with its variables 
   options = Options { max_size: 3, max_condition_size: 4, pruning_effort: each(100, 0) }
   found = amounts_lab("fee join", "<=", combinations(2)).discover(options)
   expect found.ending == :complete
-  expect texts(found) == ["fee(a) = fee(b)", "join(a, b) = join(b, a) if b <= fee(a)"]
+  expect law_texts(found) == ["fee(a) = fee(b)", "join(a, b) = join(b, a) if b <= fee(a)"]
 }
 
 test "with no room for a condition, the search is the one with none described" {
@@ -129,15 +128,15 @@ fn take_lab() -> Lab<Numbers> {
     [Condition { name: "<=", takes: ["Int", "Int"] }],
   )
 
-  var values = List<Value>()
+  var trials = List<List<Value>>()
   for length in 0..=3 {
     for bits in 0..1 << length {
       xs = List.filled_by(length, at => (bits >> at) & 1)
-      for n in 0..=3 { values.append([:number(n), :list(xs)]) }
+      for n in 0..=3 { trials.push([:list(xs), :number(n)]) }
     }
   }
 
-  Lab(signature, Numbers {}, _ => values.pop() else panic("too many values were drawn"), 60)
+  lab_with_trials(signature, Numbers {}, trials)
 }
 
 test "a condition's size has a limit of its own" {

@@ -1,13 +1,14 @@
 import laws { Function, Lab, Options, Signature, Subject, SymbolCount, Type }
 import random
-import ./subjects { lab_of }
+import ./labs { lab_with_trials, law_texts }
+import ./subjects { numbers_lab }
 
 fn laws_of(names: Str, max_size: Int) -> List<Text> {
-  lab_of(names).discover(Options { max_size }).laws.map(law => "{law}")
+  law_texts(numbers_lab(names).discover(Options { max_size }))
 }
 
 test "reversing a list twice gives it back" {
-  found = lab_of("reverse").discover()
+  found = numbers_lab("reverse").discover()
   expect "{found}" == "reverse(reverse(xs)) = xs" and found.ending == :complete
 }
 
@@ -34,12 +35,12 @@ test "the form of a law with the least nesting is chosen" {
 }
 
 test "with no pruning effort, only instances are left out" {
-  found = lab_of("0 +").discover(Options { max_size: 3, pruning_effort: 0 })
+  found = numbers_lab("0 +").discover(Options { max_size: 3, pruning_effort: 0 })
   expect "{found}" == "x + y = y + x\nx + 0 = x\n0 + x = x"
 }
 
 test "a little effort goes far, since pruning knows which smaller expressions are the same" {
-  found = lab_of("0 +").discover(Options { pruning_effort: 2 })
+  found = numbers_lab("0 +").discover(Options { pruning_effort: 2 })
   expect "{found}" == "x + y = y + x\nx + 0 = x\n(x + y) + z = x + (y + z)"
 }
 
@@ -64,25 +65,25 @@ test "a law whose sides can fail says so" {
 }
 
 test "expressions that always fail have no laws" {
-  expect lab_of("/ 0 1", :division_always_fails).discover().laws == []
+  expect numbers_lab("/ 0 1", :division_always_fails).discover().laws == []
   expect laws_of("[] first", 7) == []
 }
 
 test "a law needs enough trials that succeed" {
-  lab = lab_of("++ first")
+  lab = numbers_lab("++ first")
   expect lab.discover(Options { max_size: 4, min_successes: 100 }).laws.size == 1
   expect lab.discover(Options { max_size: 4, min_successes: 199 }).laws == []
 }
 
 test "a law that never fails needs no more trials than there are" {
-  found = lab_of("reverse").discover(Options { min_successes: 1000 })
+  found = numbers_lab("reverse").discover(Options { min_successes: 1000 })
   expect "{found}" == "reverse(reverse(xs)) = xs"
 }
 
 test "the budget runs out only if an expression is left untried" {
   // There are six variables, three reversed lists, and three that are reversed twice.
   budget = each(0..=13)
-  found = lab_of("reverse").discover(Options { budget })
+  found = numbers_lab("reverse").discover(Options { budget })
   expect found.expressions_tried == min(budget, 12)
   expect found.laws.size == if budget >= 10 { 1 } else { 0 }
   expect found.ending == match budget {
@@ -94,16 +95,17 @@ test "the budget runs out only if an expression is left untried" {
 }
 
 test "the text of a search that was cut short says so, and can be replayed" {
-  lab = lab_of("reverse")
+  lab = numbers_lab("reverse")
   text = "{lab.discover(Options { budget: 10 })}"
   expect text.lines()
     == ["reverse(reverse(xs)) = xs", "# The budget ran out at size 3, so there may be more laws."]
 
-  expect lab.replay_all(text) == [] and lab_of("reverse", :reverse_sorts).replay_all(text).size == 1
+  expect lab.replay_all(text) == []
+    and numbers_lab("reverse", :reverse_sorts).replay_all(text).size == 1
 }
 
 test "a search stops when it finds one law too many, and says so" {
-  lab = lab_of("0 +")
+  lab = numbers_lab("0 +")
   expect lab.discover(Options { max_laws: 3 }).ending == :complete
   found = lab.discover(Options { max_laws: 2 })
   expect found.ending == :too_many_laws(5)
@@ -113,11 +115,12 @@ test "a search stops when it finds one law too many, and says so" {
 }
 
 test "the largest options are safe" {
-  found = lab_of("reverse sort").discover(Options { max_size: 100, budget: 1 << 56 })
+  found = numbers_lab("reverse sort").discover(Options { max_size: 100, budget: 1 << 56 })
   expect found.ending == :complete
 
   // Sizes 1, 3 and 5 have 6, 18 and 144 expressions.
-  expect lab_of("+ *").discover(Options { max_size: 100, budget: 200 }).ending == :out_of_budget(7)
+  expect numbers_lab("+ *").discover(Options { max_size: 100, budget: 200 }).ending
+    == :out_of_budget(7)
 }
 
 test "an empty signature has no laws" {
@@ -160,20 +163,24 @@ Measures is Subject {
   fn is_same(self, a: F64, b: F64) -> Bool { (a - b).abs() < 1.0 }
 }
 
-fn measures_lab(name: Str, generate: fn(Str) -> F64, trial_count: Int) -> Lab<Measures> {
+fn measures_lab(name: Str, trials: [List<F64>]) -> Lab<Measures> {
   function = Function { name, takes: ["Length"], returns: "Length" }
   signature = Signature([Type { name: "Length", variables: ["a", "b"] }], [function])
-  Lab(signature, Measures {}, generate, trial_count)
+  lab_with_trials(signature, Measures {}, trials)
+}
+
+// 50 trials, each with two lengths below 100.
+fn lengths(edit rng: random.Rng) -> List<List<F64>> {
+  List.filled_by(50, _ => List.filled_by(2, _ => 100.0 * rng.float()))
 }
 
 test "the user's comparison decides what's the same" {
   var rng = random.new(1)
-  expect "{measures_lab("nudge", _ => 100.0 * rng.float(), 50).discover()}" == "nudge(a) = a"
-  expect measures_lab("nan", _ => 100.0 * rng.float(), 50).discover().laws == []
+  expect "{measures_lab("nudge", lengths(edit rng)).discover()}" == "nudge(a) = a"
+  expect measures_lab("nan", lengths(edit rng)).discover().laws == []
 }
 
 test "a law that only held for one variable's values isn't returned" {
   // In the one trial, a is too large to be near anything, and `nudge(b) = b` holds.
-  var values: List<F64> = [0.0, F64.infinity()]
-  expect measures_lab("nudge", _ => values.pop() else panic("two values"), 1).discover().laws == []
+  expect measures_lab("nudge", [[F64.infinity(), 0.0]]).discover().laws == []
 }

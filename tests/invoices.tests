@@ -2,6 +2,7 @@
 // lines, and `refund` fails on equal amounts.
 
 import laws { Condition, Function, Lab, Signature, Subject, Type }
+import ./labs { lab_with_trials }
 
 // Rates and amounts are both numbers, so only a type's name tells them apart.
 pub type Value = number(Int) | invoice(List<Int>)
@@ -94,6 +95,8 @@ fn simpler_invoices(lines: [Int], way: Way) -> List<List<Int>> {
 
 pub data Trial { a: Int = 0, b: Int = 0, r: Int = 0, i: List<Int> = [] }
 
+fn Trial.values(self) -> List<Value> { [:number(@a), :number(@b), :number(@r), :invoice(@i)] }
+
 pub fn invoice_lab<S: Subject of Value>(take subject: S, trials: [Trial]) -> Lab<S> {
   amounts: List<Text> = ["Amount", "Amount"]
   signature = Signature(
@@ -117,10 +120,5 @@ pub fn invoice_lab<S: Subject of Value>(take subject: S, trials: [Trial]) -> Lab
     panic("{e}")
   }
 
-  var values = List<Value>()
-  for trial in reverse trials {
-    values.append([:invoice(trial.i), :number(trial.r), :number(trial.b), :number(trial.a)])
-  }
-
-  Lab(signature, subject, _ => values.pop() else panic("too many values were drawn"), trials.size)
+  lab_with_trials(signature, subject, trials.map(trial => trial.values()))
 }

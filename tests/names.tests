@@ -15,7 +15,8 @@ Failing is Subject {
 type Arity = Int where 0 <= it <= 3
 data Symbol { name: Text, arity: Arity? }
 
-fn lab_of(symbols: [Symbol], conditions: [Condition] = []) -> Lab<Failing> fails SignatureError {
+fn failing_lab(symbols: [Symbol], conditions: [Condition] = []) -> Lab<Failing>
+    fails SignatureError {
   variables = symbols.filter(symbol => symbol.arity is none).map(symbol => symbol.name)
   functions = symbols.filter_map(symbol => {
     Function { name: symbol.name, takes: List.filled(try symbol.arity, Text("T")), returns: "T" }
@@ -91,14 +92,14 @@ test "a law reads back, with any names that are accepted" (
   var symbols: List<Symbol> = [Symbol { name: "x", arity: none }]
   for (spelling, arity) in wanted {
     symbol = Symbol { name: spelled(spelling), arity }
-    _ = lab_of(symbols + [symbol]) catch _ { continue }
+    _ = failing_lab(symbols + [symbol]) catch _ { continue }
     symbols.push(symbol)
   }
 
   var for_left: List<u8> = copy left_picks, for_right: List<u8> = copy right_picks
   left = built(symbols, edit for_left)
   law = Law { type_name: "T", left, right: built(symbols, edit for_right), may_fail }
-  expect_to_read_back(lab_of(symbols), law)
+  expect_to_read_back(failing_lab(symbols), law)
 }
 
 test "a law with a condition reads back, whichever of its names is awkward" {
@@ -106,7 +107,7 @@ test "a law with a condition reads back, whichever of its names is awkward" {
   takes = List.filled(each(1, 2, 3), Text("T"))
   y = Expression.variable("y")
   plain: List<Symbol> = [Symbol { name: "y", arity: none }, Symbol { name: "*", arity: 2 }]
-  lab = lab_of(plain, [Condition { name, takes }]) catch :unwritable_name(_) { return }
+  lab = failing_lab(plain, [Condition { name, takes }]) catch :unwritable_name(_) { return }
   expect_conditions_to_read_back(lab, name, takes.size, y)
 
   arities: List<Arity?> = [none, 0, 1, 2]
@@ -118,7 +119,7 @@ test "a law with a condition reads back, whichever of its names is awkward" {
     }
 
     for condition in ["<", "p"] {
-      other = lab_of(plain + [Symbol { name, arity }], [Condition { name: condition, takes }])
+      other = failing_lab(plain + [Symbol { name, arity }], [Condition { name: condition, takes }])
       expect_conditions_to_read_back(other, condition, takes.size, used)
     }
   }
@@ -147,7 +148,7 @@ test "a name of one or two awkward pieces is refused, or reads back in every pos
   arities: List<Arity?> = [none, 0, 1, 2, 3]
   for name in [first] + pieces.map(second => first + second) {
     for arity in arities {
-      lab = lab_of(others + [Symbol { name, arity }]) catch :unwritable_name(_) { continue }
+      lab = failing_lab(others + [Symbol { name, arity }]) catch :unwritable_name(_) { continue }
       used: Expression = if arity is some(count) {
         :call(name, List.filled(count, y))
       } else {

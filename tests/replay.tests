@@ -1,24 +1,19 @@
 import laws { Lab, Law, LawError }
 import ./invoices { Invoices, Trial, invoice_lab }
-import ./subjects { Numbers, Value, lab_of, signature_of }
+import ./labs { complaints, lab_with_trials }
+import ./subjects { Numbers, Value, numbers_lab, signature_of }
 
 // A lab whose trials give x these values, and every other variable a zero or an empty list.
 fn lab_with_x(names: Str, xs: [Int]) -> Lab<Numbers> {
-  var calls = 0
-  Lab(signature_of(names), Numbers {}, type_name => {
-    calls += 1
-    if type_name == "List" { return Value.list([]) }
-    :number(if calls % 6 == 1 { xs[calls / 6] } else { 0 })
-  }, xs.size)
+  others: List<Value> = [:number(0), :number(0), :list([]), :list([]), :list([])]
+  lab_with_trials(signature_of(names), Numbers {}, xs.map(x => [Value.number(x)] + others))
 }
 
-fn complaints(lab: Lab<Numbers>, text: Str) -> List<Text> { lab.replay_all(text).map(e => "{e}") }
-
 test "a law passes until the code changes, and then shows values that break it" (seed: Int) {
-  law = lab_of("reverse").parse("reverse(reverse(xs)) = xs")
-  expect lab_of("reverse", seed: seed).replay(law) == :passed
+  law = numbers_lab("reverse").parse("reverse(reverse(xs)) = xs")
+  expect numbers_lab("reverse", seed: seed).replay(law) == :passed
 
-  :broken(found) = lab_of("reverse", :reverse_sorts, seed).replay(law) else panic("it passed")
+  :broken(found) = numbers_lab("reverse", :reverse_sorts, seed).replay(law) else panic("it passed")
   expect found.law == law and found.values.keys() == ["xs"]
   :list(xs) = found.values["xs"] else panic("xs isn't a list")
   expect not xs.is_sorted() and found.left == :list(xs.sorted()) and found.right == :list(xs)
@@ -77,7 +72,9 @@ test "every false law is shown, whatever is around it and however the lines end"
     == false_laws.map(line => "{line.words.trim()}")
 }
 
-test "a text with no laws passes" { expect complaints(lab_of("+"), each("", "# kept\r")) == [] }
+test "a text with no laws passes" {
+  expect complaints(numbers_lab("+"), each("", "# kept\r")) == []
+}
 
 test "a failure on one side breaks any law" {
   lab = lab_with_x("/ 1", [4, 0])
@@ -88,18 +85,17 @@ test "a failure on one side breaks any law" {
 }
 
 test "a failure on both sides breaks a law unless it allows for that" {
-  expect complaints(lab_of("+"), "x + y = y + x") == []
-  :broken(found) = lab_of("+", :sum_fails_on_zero).replay(lab_of("+").parse("x + y = y + x"))
-    else panic("it passed")
-
+  expect complaints(numbers_lab("+"), "x + y = y + x") == []
+  lab = numbers_lab("+", :sum_fails_on_zero)
+  :broken(found) = lab.replay(lab.parse("x + y = y + x")) else panic("it passed")
   expect found.left is none and found.right is none
-  expect complaints(lab_of("+", :sum_fails_on_zero), "x + y = y + x unless both fail") == []
+  expect complaints(lab, "x + y = y + x unless both fail") == []
 }
 
 test "code that always fails doesn't pass" {
   law = "x / x = (x + x) / (x + x) unless both fail"
-  expect complaints(lab_of("+ /"), law) == []
-  [complaint] = complaints(lab_of("+ /", :division_always_fails), law) else panic("it passed")
+  expect complaints(numbers_lab("+ /"), law) == []
+  [complaint] = complaints(numbers_lab("+ /", :division_always_fails), law) else panic("it passed")
   expect complaint.ends_with("the left fails, and the right fails")
 }
 
@@ -114,15 +110,15 @@ test "a law that's only broken by always failing says so" {
     "x / 0 = 1 / 0 unless both fail is broken by failing on every trial, as when x = number(4): the left fails, and the right fails",
   ]
 
-  expect complaints(lab_of("/ 0 1"), "0 / 0 = 1 / 0 unless both fail") == [
+  expect complaints(numbers_lab("/ 0 1"), "0 / 0 = 1 / 0 unless both fail") == [
     "0 / 0 = 1 / 0 unless both fail is broken by failing on every trial: the left fails, and the right fails",
   ]
 }
 
 test "a law that no longer fits the signature is refused" {
-  law = lab_of("sort").parse("sort(sort(xs)) = sort(xs)")
-  expect lab_of("reverse").replay(law) fails LawError { problem: "`sort` isn't described", .. }
-  expect lab_of("reverse").replay_all("{law}") fails LawError { .. }
-  expect lab_of("sort").replay(Law { ..law, right: :variable("ws") }) fails LawError { .. }
-  expect lab_of("sort").replay(Law { ..law, right: :variable("x") }) fails LawError { .. }
+  law = numbers_lab("sort").parse("sort(sort(xs)) = sort(xs)")
+  expect numbers_lab("reverse").replay(law) fails LawError { problem: "`sort` isn't described", .. }
+  expect numbers_lab("reverse").replay_all("{law}") fails LawError { .. }
+  expect numbers_lab("sort").replay(Law { ..law, right: :variable("ws") }) fails LawError { .. }
+  expect numbers_lab("sort").replay(Law { ..law, right: :variable("x") }) fails LawError { .. }
 }

@@ -75,7 +75,12 @@ pub fn generate(type_name: Str, edit rng: random.Rng) -> Value {
   :list(List.filled_by(rng.below(5), _ => rng.between(-9, 9)))
 }
 
-pub fn lab_of(names: Str, bug: Bug? = none, seed: Int = 1, trial_count: Int = 200) -> Lab<Numbers> {
+pub fn numbers_lab(
+  names: Str,
+  bug: Bug? = none,
+  seed: Int = 1,
+  trial_count: Int = 200,
+) -> Lab<Numbers> {
   var rng = random.new(seed)
   Lab(signature_of(names), Numbers { bug }, type_name => generate(type_name, edit rng), trial_count)
 }
