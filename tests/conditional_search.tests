@@ -1,6 +1,5 @@
 import laws { Condition, Discovery, Function, Lab, Options, Signature, Type }
 import ./amounts { amounts_lab, combinations, drawn }
-import ./billing { billing_lab }
 import ./labs { lab_with_trials, law_texts }
 import ./subjects { Numbers, Value }
 
@@ -10,12 +9,12 @@ fn conditional(found: Discovery) -> List<Text> {
 
 test "laws with conditions are found, and leave the others as they were" {
   functions = each("+ cap refund", "refund cap +", "cap refund +")
-  found = billing_lab(functions, each("< <=", "<= <")).discover(Options { max_size: 5 })
+  found = amounts_lab(functions, each("< <=", "<= <")).discover(Options { max_size: 5 })
   expect found.ending == :complete
   expect law_texts(found).has("cap(a, b) = a if a <= b")
     and law_texts(found).has("refund(a, b) + b = a if b <= a")
   expect found.laws.filter(law => law.condition is none)
-    == billing_lab(functions, "").discover(Options { max_size: 5 }).laws
+    == amounts_lab(functions, "").discover(Options { max_size: 5 }).laws
 
   // The first doesn't need its condition, and the second holds under a wider one.
   expect not law_texts(found).has("a + b = b + a if a <= b")
@@ -24,7 +23,7 @@ test "laws with conditions are found, and leave the others as they were" {
 
 test "laws that follow from earlier ones are left out" {
   // So `cap(a, b) + c = a + c if a <= b` isn't here, and nor is `cap(a, b) = b if b <= a`.
-  expect conditional(billing_lab().discover(Options { max_size: 5 })) == [
+  expect conditional(amounts_lab().discover(Options { max_size: 5 })) == [
     "cap(a, b) = a if a <= b",
     "cap(a, b + c) = a if a <= b",
     "refund(a, b) + b = a if b <= a",
@@ -34,7 +33,7 @@ test "laws that follow from earlier ones are left out" {
 }
 
 test "a condition has to be met as often as min_successes asks" {
-  lab = billing_lab("cap", "<")
+  lab = amounts_lab("cap", "<")
   plain = "cap(a, b) = cap(b, a)\ncap(a, a) = a"
   expect "{lab.discover(Options { max_size: 3, min_successes: 50 })}"
     == "{plain}\ncap(a, b) = a if a < b"
@@ -43,25 +42,25 @@ test "a condition has to be met as often as min_successes asks" {
 }
 
 test "laws with conditions count towards max_laws" {
-  found = billing_lab("cap", "<").discover(Options { max_size: 3, min_successes: 50, max_laws: 2 })
+  found = amounts_lab("cap", "<").discover(Options { max_size: 3, min_successes: 50, max_laws: 2 })
   expect law_texts(found) == ["cap(a, b) = cap(b, a)", "cap(a, a) = a"]
   expect found.ending == :too_many_laws(3)
 }
 
 test "a condition that makes two variables the same has just one law" {
-  expect conditional(billing_lab("+ cap", "==").discover(Options { max_size: 5 }))
+  expect conditional(amounts_lab("+ cap", "==").discover(Options { max_size: 5 }))
     == ["a = b if a == b"]
 }
 
 test "the wider condition stays, even if it's written the other way round" {
-  found = billing_lab("cap", each("< >=", ">= <")).discover(Options { max_size: 3 })
+  found = amounts_lab("cap", each("< >=", ">= <")).discover(Options { max_size: 3 })
   expect conditional(found)[0] == "cap(a, b) = a if b >= a"
 }
 
 test "of two conditions that the same trials meet, the first stays" {
   (conditions, law) =
     each(("<= >=", "cap(a, b) = a if a <= b"), (">= <=", "cap(a, b) = a if b >= a"))
-  found = billing_lab("cap", conditions).discover(Options { max_size: 3 })
+  found = amounts_lab("cap", conditions).discover(Options { max_size: 3 })
   expect conditional(found).filter(text => text.starts_with("cap(a, b) = a")) == [law]
 }
 
@@ -89,14 +88,14 @@ test "an equation isn't given again under the same condition with its variables 
 
 test "with no room for a condition, the search is the one with none described" {
   options = Options { max_size: 5, max_condition_size: each(0, 1, 2) }
-  expect billing_lab().discover(options) == billing_lab(conditions: "").discover(options)
+  expect amounts_lab().discover(options) == amounts_lab(conditions: "").discover(options)
 }
 
 test "the budget pays for conditions, and for each expression that's tried under one" {
   // Listing the conditions takes 3 arguments and 9 calls. Then there are 3 variables and 9 calls of
   // `cap`, which are each tried with no condition and again under `a < b`.
   budget = each(0..=37)
-  found = billing_lab("cap", "<").discover(Options { max_size: 3, budget })
+  found = amounts_lab("cap", "<").discover(Options { max_size: 3, budget })
   expect found.expressions_tried == min(budget, 36)
   expect found.ending == match budget {
     0..=17 => :out_of_budget(1)
@@ -108,7 +107,7 @@ test "the budget pays for conditions, and for each expression that's tried under
 test "an expression that fails where its condition is met isn't built on" {
   // Under `a <= b`, only `refund(a, a)` and `refund(b, a)` are kept at size 3.
   // Each is an argument of 6 calls of size 5.
-  lab = billing_lab("refund", "<=")
+  lab = amounts_lab("refund", "<=")
   cost = [3, 5].map(max_size => {
     lab.discover(Options { max_size }).expressions_tried
       - lab.discover(Options { max_size, max_condition_size: 0 }).expressions_tried

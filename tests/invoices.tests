@@ -1,7 +1,8 @@
-// An invoicing library with two bugs, for the tests of simplifying. `total` only adds up five
-// lines, and `refund` fails on equal amounts.
+// Adds rates and invoices to the library of amounts, for the tests that simplify values of several
+// types. `total` has a planted bug: it only adds up five lines.
 
-import laws { Condition, Function, Lab, Signature, Subject, Type }
+import laws { Function, Lab, Signature, Subject, Type }
+import ./amounts { Amounts, amount_conditions, amount_functions }
 import ./labs { lab_with_trials }
 
 // Rates and amounts are both numbers, so only a type's name tells them apart.
@@ -16,76 +17,60 @@ pub Value is Shown {
   }
 }
 
-// How an amount is simplified.
-pub type Way = usual | one_less | zero_or_one_less | itself | panics
+// Has no `simpler_values` method.
+pub data Invoices { amounts: Amounts = Amounts {} }
 
-// Supplies no way to simplify.
-pub data Invoices {}
-
-pub data SimplerInvoices { way: Way = :usual, panics_on_overdraft: Bool = false }
+pub data SimplerInvoices { amounts: Amounts }
 
 pub Invoices is Subject {
-  fn evaluate(self, name: Str, arguments: [Value]) -> Value? { call(name, arguments) }
-  fn evaluate_condition(self, name: Str, arguments: [Value]) -> Bool? { answer(name, arguments) }
+  fn evaluate(self, name: Str, arguments: [Value]) -> Value? { call(@amounts, name, arguments) }
+
+  fn evaluate_condition(self, name: Str, arguments: [Value]) -> Bool? {
+    @amounts.evaluate_condition(name, numbers(arguments))
+  }
+
   fn is_same(self, a: Value, b: Value) -> Bool { a == b }
 }
 
 pub SimplerInvoices is Subject {
-  fn evaluate(self, name: Str, arguments: [Value]) -> Value? {
-    if @panics_on_overdraft and name == "refund" and answer("<", arguments) {
-      panic("a refund was too large")
-    }
+  fn evaluate(self, name: Str, arguments: [Value]) -> Value? { call(@amounts, name, arguments) }
 
-    call(name, arguments)
+  fn evaluate_condition(self, name: Str, arguments: [Value]) -> Bool? {
+    @amounts.evaluate_condition(name, numbers(arguments))
   }
 
-  fn evaluate_condition(self, name: Str, arguments: [Value]) -> Bool? { answer(name, arguments) }
   fn is_same(self, a: Value, b: Value) -> Bool { a == b }
 
   fn simpler_values(self, type_name: Str, value: Value) -> List<Value> {
     match (type_name, value) {
-      ("Amount", :number(amount)) => simpler_amounts(amount, @way).map(Value.number)
+      ("Amount", :number(amount)) => @amounts.simpler_values("Amount", amount).map(Value.number)
       ("Rate", :number(rate)) => if rate > 10 { [:number(10)] } else { [] }
-      ("Invoice", :invoice(lines)) => simpler_invoices(lines, @way).map(Value.invoice)
+      ("Invoice", :invoice(lines)) => simpler_invoices(@amounts, lines).map(Value.invoice)
       else => panic("{value} isn't of the type {type_name}")
     }
   }
 }
 
-fn call(name: Str, arguments: [Value]) -> Value? {
+fn call(amounts: Amounts, name: Str, arguments: [Value]) -> Value? {
   match (name, arguments) {
-    ("zero", []) => :number(0)
-    ("limit", []) => :number(100)
-    ("+", [:number(a), :number(b)]) => :number(a + b)
-    ("cap", [:number(a), :number(b)]) => :number(min(a, b))
-    ("refund", [:number(a), :number(b)]) => if b < a { :number(a - b) } else { none }
-    ("tax", [:number(rate), :number(a)]) => :number(rate * a / 100)
     ("add_line", [:number(a), :invoice(lines)]) => :invoice(lines + [a])
     ("total", [:invoice(lines)]) => :number(lines.first_items(5).sum())
-    else => panic("{name} can't take {arguments}")
+    else => :number(try amounts.evaluate(name, numbers(arguments)))
   }
 }
 
-fn answer(name: Str, arguments: [Value]) -> Bool {
-  ("<", [:number(a), :number(b)]) = (name, arguments) else panic("{name} can't take {arguments}")
-  a < b
+fn numbers(values: [Value]) -> List<Int> {
+  values.map(value => if value is :number(number) {
+    number
+  } else {
+    panic("{value} isn't a number")
+  })
 }
 
-pub fn simpler_amounts(amount: Int, way: Way) -> List<Int> {
-  match way {
-    :panics => panic("simpler values were asked for")
-    :itself => [amount]
-    _ if amount == 0 => []
-    :usual => Set.of([0, amount / 2, amount - 1]).keys()
-    :one_less => [amount - 1]
-    :zero_or_one_less => [0, amount - 1]
-  }
-}
-
-fn simpler_invoices(lines: [Int], way: Way) -> List<List<Int>> {
+fn simpler_invoices(amounts: Amounts, lines: [Int]) -> List<List<Int>> {
   var simpler = List.filled_by(lines.size, at => lines[..at] + lines[at + 1..])
   for at, line in lines {
-    for amount in simpler_amounts(line, way) {
+    for amount in amounts.simpler_values("Amount", line) {
       simpler.push(lines[..at] + [amount] + lines[at + 1..])
     }
   }
@@ -98,24 +83,17 @@ pub data Trial { a: Int = 0, b: Int = 0, r: Int = 0, i: List<Int> = [] }
 fn Trial.values(self) -> List<Value> { [:number(@a), :number(@b), :number(@r), :invoice(@i)] }
 
 pub fn invoice_lab<S: Subject of Value>(take subject: S, trials: [Trial]) -> Lab<S> {
-  amounts: List<Text> = ["Amount", "Amount"]
   signature = Signature(
     [
       Type { name: "Amount", variables: ["a", "b"] },
       Type { name: "Rate", variables: ["r"] },
       Type { name: "Invoice", variables: ["i"] },
     ],
-    [
-      Function { name: "zero", returns: "Amount" },
-      Function { name: "limit", returns: "Amount" },
-      Function { name: "+", takes: amounts, returns: "Amount" },
-      Function { name: "cap", takes: amounts, returns: "Amount" },
-      Function { name: "refund", takes: amounts, returns: "Amount" },
-      Function { name: "tax", takes: ["Rate", "Amount"], returns: "Amount" },
+    amount_functions("zero limit + cap refund tax") + [
       Function { name: "add_line", takes: ["Amount", "Invoice"], returns: "Invoice" },
       Function { name: "total", takes: ["Invoice"], returns: "Amount" },
     ],
-    [Condition { name: "<", takes: amounts }],
+    amount_conditions("<"),
   ) catch e {
     panic("{e}")
   }

@@ -1,13 +1,13 @@
 import laws { Lab, Options }
-import ./amounts { Amounts, amounts_lab }
-import ./invoices { Invoices, SimplerInvoices, Trial, Way, invoice_lab }
+import ./amounts { Amounts, Bug, Way, amounts_lab }
+import ./invoices { Invoices, SimplerInvoices, Trial, invoice_lab }
 import ./labs { complaints }
 
 const long_invoice = Trial { a: 52043, i: [93257, 93277, 59993, 8045, 4582, 0] }
 const pairs: List<Trial> = [Trial { a: 3, b: 9 }, Trial { a: 80, b: 70 }, Trial { a: 1, b: 100 }]
 
-fn simplifying_lab(trials: [Trial], way: Way = :usual) -> Lab<SimplerInvoices> {
-  invoice_lab(SimplerInvoices { way }, trials)
+fn simplifying_lab(trials: [Trial], way: Way = :usual, bug: Bug? = none) -> Lab<SimplerInvoices> {
+  invoice_lab(SimplerInvoices { amounts: Amounts { bug, way } }, trials)
 }
 
 test "a counterexample is cut down to what shows the bug" {
@@ -35,17 +35,20 @@ test "the first trial that breaks a law is simplified, in the order of the law's
 }
 
 test "a side that fails still breaks the law" {
-  expect complaints(simplifying_lab([Trial { a: 52043 }]), "refund(a, a) = zero")
+  lab = simplifying_lab([Trial { a: 52043 }], bug: :full_refund_fails)
+  expect complaints(lab, "refund(a, a) = zero")
     == ["refund(a, a) = zero is broken when a = 0: the left fails, and the right gives 0"]
 }
 
 test "a wrong answer isn't simplified to a failure" {
-  expect complaints(amounts_lab("* /", "", [[71, 53]]), "(a / b) * b = a")
+  lab = amounts_lab("* /", "", [[71, 53]], Amounts { way: :usual })
+  expect complaints(lab, "(a / b) * b = a")
     == ["(a / b) * b = a is broken when a = 1, b = 2: the left gives 0, and the right gives 1"]
 }
 
 test "one side that fails isn't simplified to two" {
-  lab = amounts_lab("+ refund", "<=", [[999, 999, 999]])
+  subject = Amounts { bug: :full_refund_fails, way: :usual }
+  lab = amounts_lab("+ refund", "<=", [[999, 999, 999]], subject)
   law = "a + refund(b, c) = refund(a + b, c) if c <= b"
   expect complaints(lab, law)
     == ["{law} is broken when a = 1, b = 999, c = 999: the left fails, and the right gives 1"]
@@ -80,17 +83,18 @@ test "a replay ends even if the simpler values go round in a circle" {
 }
 
 test "neither a search nor a law that passes asks for simpler values" {
-  lab = simplifying_lab(pairs, :panics)
+  lab = simplifying_lab(pairs, :panics, :full_refund_fails)
   expect lab.replay(lab.parse("a + b = b + a")) == :passed
 
   options = Options { max_size: 5 }
   found = lab.discover(options)
-  expect found == invoice_lab(Invoices {}, pairs).discover(options)
+  unsimplified = invoice_lab(Invoices { amounts: Amounts { bug: :full_refund_fails } }, pairs)
+  expect found == unsimplified.discover(options)
   expect not found.laws.is_empty() and lab.replay_all("{found}") == []
 }
 
 test "simpler values still meet the condition, and no side is run on those that don't" {
-  lab = invoice_lab(SimplerInvoices { panics_on_overdraft: true }, [Trial { a: 80, b: 70 }])
+  lab = simplifying_lab([Trial { a: 80, b: 70 }], bug: :overdraft_panics)
   law = "refund(a, b) = a if b < a"
   expect complaints(lab, law)
     == ["{law} is broken when a = 2, b = 1: the left gives 1, and the right gives 2"]
@@ -108,7 +112,7 @@ test "a change counts even if it doesn't meet the condition" {
 }
 
 test "a change that makes both sides fail isn't kept, whether or not the law allows that" {
-  lab = simplifying_lab([Trial { a: 80 }])
+  lab = simplifying_lab([Trial { a: 80 }], bug: :full_refund_fails)
   equation = "refund(a + a, a) = refund(a, zero) + a"
   expect complaints(lab, "{equation}\n{equation} unless both fail") == [
     "{equation} is broken when a = 1: the left gives 1, and the right gives 2",
@@ -117,7 +121,7 @@ test "a change that makes both sides fail isn't kept, whether or not the law all
 }
 
 test "a law that no one trial breaks isn't simplified" {
-  lab = simplifying_lab(pairs, :panics)
+  lab = simplifying_lab(pairs, :panics, :full_refund_fails)
   law = "refund(a, a) = refund(b, b) unless both fail"
   expect complaints(lab, law) == [
     "{law} is broken by failing on every trial, as when a = 3, b = 9: the left fails, and the right fails",

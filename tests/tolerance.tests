@@ -7,7 +7,7 @@ const commuting = "discount(vat(a)) = vat(discount(a))"
 
 // Amounts within a cent are the same.
 fn rounding_lab(seed: Int, limit: Int) -> Lab<Amounts> {
-  amounts_lab("vat discount", "", drawn(seed, limit), Amounts { tolerance: 1 })
+  amounts_lab("vat discount", "", drawn(seed, limit), Amounts { way: :usual, tolerance: 1 })
 }
 
 test "a replay passes the laws that were given and one that may be missed, but no false one" {
