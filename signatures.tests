@@ -59,3 +59,18 @@ test "a condition can't share a name, or take a type that isn't described" {
   ) fails :duplicate_name(_)
   expect Signature([number], [], [question("is_empty", "List")]) fails :unknown_type("List")
 }
+
+fn refusal(types: [Type], functions: [Function], conditions: [Condition]) -> Text {
+  _ = Signature(types, functions, conditions) catch e { return "{e}" }
+  "none"
+}
+
+test "a refusal says what's wrong, and calls a condition a function" {
+  amount = Type { name: "Amount" }
+  cap = Function { name: "cap", takes: ["Amount", "Amount"], returns: "Amount" }
+  expect refusal([amount, amount], [], []) == "the type `Amount` is described twice"
+  expect refusal([amount], [cap], [question("cap", "Amount")])
+    == "more than one function or variable is named `cap`"
+  expect refusal([amount], [], [question("is_high", "Rate")])
+    == "a function uses the type `Rate`, which isn't described"
+}

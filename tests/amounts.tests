@@ -25,6 +25,8 @@ pub Amounts is Subject {
       ("/", [a, b]) => if b == 0 { none } else { a / b }
       ("%", [a, b]) => if b == 0 { none } else { a % b }
       ("cap", [a, b]) => min(a, b)
+      ("clamp", [a, b, c]) => min(max(a, b), c)
+      ("less", [count, a]) => max(a - count, 0)
       ("fee", [_]) => 2
       ("join", [a, b]) => if a <= 2 or b <= 2 { a + b } else { a }
       ("tax", [rate, a]) => rate * a / 100
@@ -41,6 +43,7 @@ pub Amounts is Subject {
       ("<", [a, b]) => a < b
       (">=", [a, b]) => a >= b
       ("==", [a, b]) => a == b
+      ("between", [a, b, c]) => a <= b <= c
       else => panic("{name} can't take {arguments}")
     }
   }
@@ -64,6 +67,8 @@ fn parameters(name: Str) -> List<Text> {
   match name {
     "zero" | "limit" => []
     "fee" | "vat" | "discount" => ["Amount"]
+    "clamp" | "between" => ["Amount", "Amount", "Amount"]
+    "less" => ["Count", "Amount"]
     "tax" => ["Rate", "Amount"]
     else => ["Amount", "Amount"]
   }

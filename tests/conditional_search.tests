@@ -144,3 +144,22 @@ test "a condition's size has a limit of its own" {
 
   expect take_lab().discover(Options { max_size: 3 }).laws == []
 }
+
+test "a condition of three arguments is only tried if it may have four symbols" {
+  lab = amounts_lab("clamp", "between")
+  found = lab.discover(Options { max_size: 4 })
+  expect found.ending == :complete
+  expect law_texts(found)
+    == ["clamp(a, b, c) = clamp(b, a, c)", "clamp(a, b, a) = a", "clamp(a, a, b) = clamp(b, b, a)"]
+
+  expect law_texts(lab.discover(Options { max_size: 4, max_condition_size: 4 }))
+    .has("clamp(a, b, c) = a if between(b, a, c)")
+}
+
+test "a law only gets its condition if some trial shows that it's needed" {
+  rising = combinations(2).filter(trial => trial[0] < trial[1])
+  options = Options { max_size: 3 }
+  expect law_texts(amounts_lab("cap", "<=", rising).discover(options)) == ["cap(a, b) = a"]
+  expect law_texts(amounts_lab("cap", "<=", rising + [[1, 0]]).discover(options))
+    == ["cap(a, b) = cap(b, a)", "cap(a, a) = a", "cap(a, b) = a if a <= b"]
+}

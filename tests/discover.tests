@@ -1,5 +1,6 @@
 import laws { Function, Lab, Options, Signature, Subject, SymbolCount, Type }
 import random
+import ./amounts { Amounts, amount_functions, combinations }
 import ./labs { lab_with_trials, law_texts }
 import ./subjects { numbers_lab }
 
@@ -58,6 +59,26 @@ test "laws that may fail are used in pruning too" {
 test "laws can relate several types" {
   expect laws_of(":: first", 5) == ["first(x :: xs) = x"]
   expect laws_of("sort length", 4) == ["sort(sort(xs)) = sort(xs)", "length(sort(xs)) = length(xs)"]
+}
+
+// `less` takes a Count, which no function returns.
+fn counting_lab(counts: List<Text>) -> Lab<Amounts> {
+  types = [
+    Type { name: "Amount", variables: ["a", "b"] },
+    Type { name: "Count", variables: counts },
+  ]
+  signature = Signature(types, amount_functions("cap less"))
+  lab_with_trials(signature, Amounts {}, combinations(2 + counts.size))
+}
+
+test "a function is left out if nothing gives one of the types that it takes" {
+  found = counting_lab([]).discover()
+  expect found.ending == :complete
+  expect law_texts(found)
+    == ["cap(a, b) = cap(b, a)", "cap(a, a) = a", "cap(a, cap(a, b)) = cap(a, b)"]
+
+  expect law_texts(counting_lab(["n"]).discover())
+    .has("cap(less(n, a), less(n, b)) = less(n, cap(a, b))")
 }
 
 test "a law whose sides can fail says so" {

@@ -1,4 +1,5 @@
 import laws { Lab, Law, LawError }
+import ./amounts { amounts_lab, combinations }
 import ./invoices { Invoices, Trial, invoice_lab }
 import ./labs { complaints, lab_with_trials }
 import ./subjects { Numbers, Value, numbers_lab, signature_of }
@@ -33,6 +34,26 @@ test "each broken law is shown, with the first trial that breaks it" {
     "0 = 1 is broken: the left gives number(0), and the right gives number(1)",
     "y = x is broken when y = number(0), x = number(2): the left gives number(0), and the right gives number(2)",
   ]
+}
+
+test "a broken law is shown once for each of its lines, unless another line is refused" {
+  lab = amounts_lab("cap", "", combinations(2))
+  shown = "cap(a, b) = a is broken when a = 1, b = 0: the left gives 0, and the right gives 1"
+  expect complaints(lab, "cap(a, b) = a\ncap(a, b) = a") == [shown, shown]
+  expect lab.replay_all("cap(a, b) = a\ncap(a) = a") fails LawError {
+    law: "cap(a) = a",
+    problem: "`cap` takes 2 arguments",
+  }
+}
+
+test "a comment has to be a whole line, and its `#` a word of its own" {
+  lab = amounts_lab("cap", "")
+  expect lab.replay_all("cap(a, a) = a # kept") fails LawError {
+    problem: "`#` isn't described",
+    ..,
+  }
+
+  expect lab.replay_all("#kept") fails LawError { problem: "expected `=` at column 6", .. }
 }
 
 test "a lone CR ends a line, even a comment" {
