@@ -6,8 +6,8 @@ import ./cases {
   Algebra, Assignment, Case, algebra_lab, conditions, nearly_commutative, with_simpler_values,
 }
 import ./plain {
-  inner_laws, is_conditional_case, is_covered, is_eligible, is_special_case, is_within,
-  plain_search_under, shape, simple_conditions,
+  has_sides_from, inner_laws, is_covered, is_eligible, is_special_case, is_within, meets,
+  plain_search, shape, simple_conditions,
 }
 
 test "each law with a condition needs it, has the evidence, and adds to the others" (case: Case) {
@@ -25,13 +25,12 @@ test "each law with a condition needs it, has the evidence, and adds to the othe
     expect law.right.symbol_count() <= law.left.symbol_count() <= 4
     expect condition.symbol_count() <= case.conditional_options().max_condition_size
     for earlier in found.laws[..at] {
-      expect not is_conditional_case(law, earlier)
-      expect not (case.is_pruned
-        and inner_laws(law).any(inner => is_conditional_case(inner, earlier)))
+      expect not is_special_case(law, earlier)
+      expect not (case.is_pruned and inner_laws(law).any(inner => is_special_case(inner, earlier)))
 
       // An equation is always written one way, and neither of its conditions includes the other,
       // however their variables are swapped.
-      if is_special_case(law, earlier) and is_special_case(earlier, law) {
+      if has_sides_from(law, earlier) and has_sides_from(earlier, law) {
         expect law.left == earlier.left and law.right == earlier.right
         expect not is_covered(law, earlier, algebra, trials)
         expect not is_covered(earlier, law, algebra, trials)
@@ -50,8 +49,13 @@ test "with no pruning effort, a plain search's equations are found, under their 
 
   // One naming of a condition's variables is enough.
   for _, namings in simple_conditions().group_by(shape) {
-    expect namings.any(condition => plain_search_under(condition, algebra, trials)
-      .all(equation => { found.any(law => is_special_case(equation, law)) }))
+    expect namings.any(condition => {
+      met = trials.filter(values => meets(condition, algebra, values))
+      (equations, _) = plain_search(algebra, met, options.max_size, needed_successes: 0)
+      equations
+        .filter(equation => is_eligible(Law { ..equation, condition }, algebra, trials))
+        .all(equation => found.any(law => has_sides_from(equation, law)))
+    })
   }
 
   for law in found.filter(law => law.condition is not none) {

@@ -1,7 +1,7 @@
 // Plain versions of what the package does, for the tests in this folder to compare it with. Nothing
 // here uses the package's own way of evaluating, matching or enumerating.
 
-import laws { Expression, Law, Options, Subject }
+import laws { Expression, Law, Subject }
 import ./cases { Algebra, Assignment, Element, conditions, functions, tuples, types }
 
 // Evaluating
@@ -42,56 +42,60 @@ pub fn is_within(a: Expression?, b: Expression?, algebra: Algebra, trials: [Assi
 
 // Matching
 
-// Lists what each use of a variable has to stand for. Returns none if the functions don't line up.
-fn demands(pattern: Expression, target: Expression) -> List<(Text, Expression)>? {
-  match (pattern, target) {
-    (:variable(name), _) => [(name, target)]
-    (:call(name, patterns), :call(other, targets)) if name == other => {
-      var all = List<(Text, Expression)>()
-      for at, part in patterns { all.append(try demands(part, targets[at])) }
-      all
+// What each use of a variable stands for.
+type Replacement = List<(Text, Expression)>
+
+// Returns none if the functions don't line up. One variable's uses may still disagree.
+fn demands(patterns: [Expression], targets: [Expression]) -> Replacement? {
+  var all = Replacement()
+  for at, pattern in patterns {
+    match (pattern, targets[at]) {
+      (:variable(name), target) => all.push((name, target))
+      (:call(name, parts), :call(other, others)) if name == other =>
+        all.append(try demands(parts, others))
+      else => return none
     }
-    else => none
   }
+
+  all
 }
 
-pub fn is_special_case(law: Law, general: Law) -> Bool {
-  pattern = Expression.call(general.type_name, [general.left, general.right])
-  [(law.left, law.right), (law.right, law.left)].any(((a, b)) => {
-    needs = demands(pattern, :call(law.type_name, [a, b])) else return false
-    needs.all(one => needs.all(other => one.0 != other.0 or one.1 == other.1))
-  })
+fn is_consistent(replacement: Replacement) -> Bool {
+  replacement.all(one => replacement.all(other => one.0 != other.0 or one.1 == other.1))
 }
 
-// Like `is_special_case`, but the replacement also has to give the condition, if `general` has one.
-pub fn is_conditional_case(law: Law, general: Law) -> Bool {
-  pattern = general.condition else return is_special_case(law, general)
-  target = law.condition else return false
-  is_special_case(
-    Law { ..law, left: :call("if", [law.left, target]), right: :call("if", [law.right, target]) },
-    Law {
-      ..general,
-      left: :call("if", [general.left, pattern]),
-      right: :call("if", [general.right, pattern]),
-    },
-  )
-}
-
-fn replaced(expression: Expression, needs: [(Text, Expression)]) -> Expression {
+fn replaced(expression: Expression, replacement: Replacement) -> Expression {
   match expression {
-    :variable(name) => needs.first_where(need => need.0 == name)?.1 else expression
-    :call(name, arguments) => :call(name, arguments.map(argument => replaced(argument, needs)))
+    :variable(name) => replacement.first_where(each => each.0 == name)?.1 else expression
+    :call(name, arguments) =>
+      :call(name, arguments.map(argument => replaced(argument, replacement)))
   }
 }
 
-// Lists what the general law's condition becomes, for each replacement that gives the law's sides.
+// Lists the replacements that turn the general law's sides into this one's, either way round.
 // Between a law and itself, those are the swaps of variables that leave its equation the same.
-fn conditions_given(law: Law, general: Law) -> List<Expression?> {
-  pattern = Expression.call(general.type_name, [general.left, general.right])
+fn replacements(law: Law, general: Law) -> List<Replacement> {
+  if law.type_name != general.type_name { return [] }
   [(law.left, law.right), (law.right, law.left)]
-    .filter_map(((a, b)) => demands(pattern, :call(law.type_name, [a, b])))
-    .filter(needs => needs.all(one => needs.all(other => one.0 != other.0 or one.1 == other.1)))
-    .map(needs => general.condition.map(call => replaced(call, needs)))
+    .filter_map(((a, b)) => demands([general.left, general.right], [a, b]))
+    .filter(is_consistent)
+}
+
+// Says whether a replacement gives this law's sides, whatever the two conditions are.
+pub fn has_sides_from(law: Law, general: Law) -> Bool { not replacements(law, general).is_empty() }
+
+// Says whether one replacement gives this law's sides, and its condition if the general law has
+// one.
+pub fn is_special_case(law: Law, general: Law) -> Bool {
+  pattern = general.condition else return has_sides_from(law, general)
+  target = law.condition else return false
+  for_condition = demands([pattern], [target]) else return false
+  replacements(law, general).any(for_sides => is_consistent(for_sides + for_condition))
+}
+
+// Lists what the general law's condition becomes, for each replacement that gives this law's sides.
+fn conditions_given(law: Law, general: Law) -> List<Expression?> {
+  replacements(law, general).map(each => general.condition.map(call => replaced(call, each)))
 }
 
 // Says whether the general law gives this one's equation, under a condition that's at least as
@@ -180,37 +184,50 @@ pub fn shape(condition: Expression) -> Expression {
 
 // Searching
 
-// A search with no pruning, which runs each expression on every trial. Returns each equation that
-// holds, and how many expressions it tried.
-pub fn plain_search(algebra: Algebra, trials: [Assignment], options: Options) -> (List<Law>, Int) {
-  needed = min(options.min_successes, trials.size)
+// A search with no pruning, which runs each expression on every trial and leaves out those with too
+// few successes. Returns an equation for each that behaves like an earlier one, and how many it
+// tried.
+pub fn plain_search(
+  algebra: Algebra,
+  trials: [Assignment],
+  max_size: Int,
+  needed_successes: Int,
+) -> (List<Law>, Int) {
   var firsts = Map<List<Element?>, Expression>(), equations = List<Law>(), tried = 0
-  for size in 1..=options.max_size {
+  for size in 1..=max_size {
     for type_name in ["A", "B"] {
-      for expression in every_expression(type_name, size) {
-        if expression is :call(_, parts) and not Set.of(firsts.values()).has_all(Set.of(parts)) {
+      for left in every_expression(type_name, size) {
+        if left is :call(_, parts) and not Set.of(firsts.values()).has_all(Set.of(parts)) {
           continue
         }
 
         tried += 1
-        behaviour = trials.map(values => value_of(expression, algebra, values))
-        if behaviour.count(outcome => outcome is not none) < needed { continue }
-        first = firsts.get_or_insert(behaviour, expression)
-        if first == expression { continue }
-
-        var met = List<Text>()
-        left = in_order(expression, edit met)
-        right = in_order(first, edit met)
-        successes = trials.count(values => value_of(left, algebra, values) is not none)
-        law = Law { type_name, left, right, may_fail: successes < trials.size }
-        if successes >= needed and trials.all(values => agrees(law, algebra, values)) {
-          equations.push(law)
-        }
+        behaviour = trials.map(values => value_of(left, algebra, values))
+        if behaviour.count(outcome => outcome is not none) < needed_successes { continue }
+        right = firsts.get_or_insert(behaviour, left)
+        if right != left { equations.push(Law { type_name, left, right }) }
       }
     }
   }
 
   (equations, tried)
+}
+
+// Returns an equation as the law with no condition that a search may give, if it still holds once
+// its variables are put in order.
+pub fn as_law(
+  equation: Law,
+  algebra: Algebra,
+  trials: [Assignment],
+  needed_successes: Int,
+) -> Law? {
+  var met = List<Text>()
+  left = in_order(equation.left, edit met)
+  right = in_order(equation.right, edit met)
+  successes = trials.count(values => value_of(left, algebra, values) is not none)
+  law = Law { ..equation, left, right, may_fail: successes < trials.size }
+  if successes < needed_successes { return none }
+  if trials.all(values => agrees(law, algebra, values)) { law } else { none }
 }
 
 // Says whether a law with a condition is one that a search may give, if no other law is in its way.
@@ -223,30 +240,6 @@ pub fn is_eligible(law: Law, algebra: Algebra, trials: [Assignment]) -> Bool {
     and met.size >= 2
     and met.all(values => agrees(law, algebra, values))
     and not trials.all(values => agrees(Law { ..law, may_fail: true }, algebra, values))
-}
-
-// The equations of a search with no pruning, on the trials that meet the condition.
-pub fn plain_search_under(
-  condition: Expression,
-  algebra: Algebra,
-  trials: [Assignment],
-) -> List<Law> {
-  met = trials.filter(values => meets(condition, algebra, values))
-  var firsts = Map<List<Element?>, Expression>(), equations = List<Law>()
-  for size in 1..=3 {
-    for type_name in ["A", "B"] {
-      for left in every_expression(type_name, size) {
-        if left is :call(_, parts) and not Set.of(firsts.values()).has_all(Set.of(parts)) {
-          continue
-        }
-
-        right = firsts.get_or_insert(met.map(values => value_of(left, algebra, values)), left)
-        equations.push(Law { type_name, left, right, condition })
-      }
-    }
-  }
-
-  equations.filter(law => law.left != law.right and is_eligible(law, algebra, trials))
 }
 
 // Simplifying

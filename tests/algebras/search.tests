@@ -3,7 +3,7 @@
 import laws { Options }
 import random
 import ./cases { Case, algebra_lab, every_assignment, functions, random_algebra, sizes_of }
-import ./plain { agrees, every_expression, is_special_case, plain_search, value_of }
+import ./plain { agrees, as_law, every_expression, is_special_case, plain_search, value_of }
 
 test "every law passes every trial, and none is a special case of an earlier one" (case: Case) {
   (algebra, trials) = case.setting()
@@ -65,10 +65,14 @@ test "with no pruning effort, a plain search finds the same laws and their insta
   (algebra, trials) = case.setting()
   options = Options { ..case.options(), budget: 100_000, pruning_effort: 0 }
   found = algebra_lab(algebra, trials).discover(options)
-  (equations, tried) = plain_search(algebra, trials, options)
+  needed = min(options.min_successes, trials.size)
+  (equations, tried) = plain_search(algebra, trials, options.max_size, needed)
+  unpruned = equations.filter_map(equation => as_law(equation, algebra, trials, needed))
   expect found.expressions_tried == tried
-  for law in found.laws { expect equations.has(law) }
-  for equation in equations { expect found.laws.any(law => is_special_case(equation, law)) }
+  for law in found.laws { expect unpruned.has(law) }
+  for law in unpruned {
+    expect found.laws.any(general => is_special_case(law, general))
+  }
 }
 
 // This is what makes the laws worth keeping, and it would fail if pruning dropped too much.
