@@ -110,34 +110,28 @@ pub fn algebra_lab(
   lab_with_trials(signature, algebra, trials.map(trial => trial.values()))
 }
 
-type Few = Int where 1 <= it <= 3
-
-// A search of a random algebra, on random trials.
+// A random algebra, the trials to run it on, and whether to prune.
 pub data Case {
   seed: u32,
-  a: Few,
-  b: Few,
+  // How many values the types A and B have.
+  a_size: Int where 1 <= it <= 4,
+  b_size: Int where 1 <= it <= 3,
+  // Its functions and conditions sometimes fail.
   is_partial: Bool,
-  trials: Few,
+  // There are fewer trials if there aren't this many combinations of values.
+  trial_count: Int where 1 <= it <= 27,
   is_pruned: Bool,
-  budget: u8?,
 }
 
+// A law can't need a condition unless there are enough values and trials for some to meet it and
+// others not.
+pub type ConditionalCase = Case where it.a_size >= 2 and it.trial_count >= 8
+
+pub fn Case.sizes(self) -> Map<Text, Int> { sizes_of(@a_size, @b_size) }
+
+// The algebra always answers the conditions. Whether they're searched under is up to the lab.
 pub fn Case.setting(self) -> (Algebra, List<Assignment>) {
-  var rng = random.new(@seed)
-  algebra = random_algebra(sizes_of(@a, @b), if @is_partial { 0.2 } else { 0.0 }, edit rng)
-  (algebra, rng.sample(every_assignment(sizes_of(@a, @b)), @trials.pow(3)))
-}
-
-pub fn Case.options(self) -> Options {
-  budget = if @budget is some(n) { Int(n) } else { 100_000 }
-  Options { max_size: 5, budget, min_successes: 2, pruning_effort: if @is_pruned { 10 } else { 0 } }
-}
-
-// Adds random conditions to the case's algebra. If `is_exhaustive`, the trials have every
-// combination.
-pub fn Case.conditional_setting(self, is_exhaustive: Bool = false) -> (Algebra, List<Assignment>) {
-  sizes = sizes_of(@a + 1, @b)
+  sizes = @sizes()
   var rng = random.new(@seed)
   var algebra = random_algebra(sizes, if @is_partial { 0.2 } else { 0.0 }, edit rng)
   for condition in conditions {
@@ -147,16 +141,32 @@ pub fn Case.conditional_setting(self, is_exhaustive: Bool = false) -> (Algebra, 
     }
   }
 
-  all = every_assignment(sizes)
-  (algebra, if is_exhaustive { all } else { rng.sample(all, 8 * @trials) })
+  (algebra, rng.sample(every_assignment(sizes), @trial_count))
 }
 
+// Another algebra on the same values, which stands for the code after a change.
+pub fn Case.changed_algebra(self) -> Algebra { Case { ..self, seed: @seed +% 1 }.setting().0 }
+
+// Few enough for a law to be found in a handful of trials.
+pub const min_successes = 2
+
+// With no budget, the search has the default one, which is always enough.
+pub fn Case.options(self, budget: u8? = none) -> Options {
+  Options {
+    max_size: 5,
+    budget: if budget is some(limit) { Int(limit) } else { Options {}.budget },
+    min_successes,
+    pruning_effort: if @is_pruned { 10 } else { 0 },
+  }
+}
+
+// A search under conditions finds far more laws, so it's smaller and prunes less.
 pub fn Case.conditional_options(self) -> Options {
   Options {
-    max_size: 4,
+    max_size: 3,
     max_condition_size: 3 + Int(@seed % 2),
     max_laws: 100_000,
-    min_successes: 2,
+    min_successes,
     pruning_effort: if @is_pruned { 1 } else { 0 },
   }
 }
@@ -176,7 +186,7 @@ pub fn nearly_commutative(take algebra: Algebra, case: Case) -> Algebra {
 // Gives each value up to two simpler ones. Unless they may go round in circles, they're smaller.
 pub fn with_simpler_values(take algebra: Algebra, case: Case, has_circles: Bool) -> Algebra {
   var rng = random.new(case.seed), simpler = Map<Element, List<Element>>()
-  for sort, size in sizes_of(case.a + 1, case.b) {
+  for sort, size in case.sizes() {
     for number in 0..size {
       choices =
         List.filled_by(if has_circles { size } else { number }, n => Element { sort, number: n })

@@ -3,27 +3,31 @@
 import laws { Law, Options }
 import random
 import ./cases {
-  Algebra, Assignment, Case, algebra_lab, conditions, nearly_commutative, with_simpler_values,
+  Algebra, Assignment, Case, ConditionalCase, algebra_lab, conditions, every_assignment,
+  nearly_commutative, with_simpler_values,
 }
 import ./plain {
   has_sides_from, inner_laws, is_covered, is_eligible, is_special_case, is_within, meets,
   plain_search, shape, simple_conditions,
 }
 
-test "each law with a condition needs it, has the evidence, and adds to the others" (case: Case) {
+test "each law with a condition needs it, has the evidence, and adds to the others" (
+  case: ConditionalCase,
+) {
   set_time_limit(120s)
-  (algebra, trials) = case.conditional_setting()
-  found = algebra_lab(algebra, trials, conditions).discover(case.conditional_options())
+  (algebra, trials) = case.setting()
+  options = Options { ..case.conditional_options(), max_size: 4 }
+  found = algebra_lab(algebra, trials, conditions).discover(options)
   expect found.ending == :complete
   expect found.laws.filter(law => law.condition is none)
-    == algebra_lab(algebra, trials).discover(case.conditional_options()).laws
+    == algebra_lab(algebra, trials).discover(options).laws
 
   expect found.laws.map(law => (law.left.symbol_count(), law.condition is not none)).is_sorted()
   for at, law in found.laws {
     condition = law.condition else continue
     expect is_eligible(law, algebra, trials)
     expect law.right.symbol_count() <= law.left.symbol_count() <= 4
-    expect condition.symbol_count() <= case.conditional_options().max_condition_size
+    expect condition.symbol_count() <= options.max_condition_size
     for earlier in found.laws[..at] {
       expect not is_special_case(law, earlier)
       expect not (case.is_pruned and inner_laws(law).any(inner => is_special_case(inner, earlier)))
@@ -40,11 +44,12 @@ test "each law with a condition needs it, has the evidence, and adds to the othe
 }
 
 test "with no pruning effort, a plain search's equations are found, under their widest conditions" (
-  case: Case,
+  case: ConditionalCase,
 ) {
   set_time_limit(120s)
-  (algebra, trials) = case.conditional_setting(is_exhaustive: true)
-  options = Options { ..case.conditional_options(), max_size: 3, pruning_effort: 0 }
+  (algebra, _) = case.setting()
+  trials = every_assignment(case.sizes())
+  options = Options { ..case.conditional_options(), pruning_effort: 0 }
   found = algebra_lab(algebra, trials, conditions).discover(options).laws
 
   // One naming of a condition's variables is enough.
@@ -71,7 +76,7 @@ test "with no pruning effort, a plain search's equations are found, under their 
 // Searches with all the conditions in a random order, and then with one, two and three of them.
 // Returns the laws that only the later searches account for.
 fn lost_laws(case: Case, algebra: Algebra, trials: [Assignment]) -> List<Text> {
-  options = Options { ..case.conditional_options(), max_size: 3, pruning_effort: 0 }
+  options = Options { ..case.conditional_options(), pruning_effort: 0 }
   var rng = random.new(case.seed)
   more = algebra_lab(algebra, trials, rng.sample(conditions, 3)).discover(options)
   if more.ending != :complete { panic("it ended as {more.ending}") }
@@ -85,26 +90,34 @@ fn lost_laws(case: Case, algebra: Algebra, trials: [Assignment]) -> List<Text> {
 
 // With few trials, different conditions are often met on the same ones, or on equally many.
 test "no law is lost by describing more conditions, or the same ones in another order" (
-  case: Case,
+  case: ConditionalCase,
 ) {
   set_time_limit(120s)
-  (algebra, trials) = case.conditional_setting()
+  (algebra, trials) = case.setting()
   expect lost_laws(case, algebra, trials) == []
 }
 
 test "a law isn't lost to a condition that's met more often, but not on all of its trials" {
-  case = Case { seed: 17, a: 3, b: 2, is_partial: false, trials: 1, is_pruned: false, budget: none }
-  (algebra, trials) = case.conditional_setting()
+  case = Case {
+    seed: 17,
+    a_size: 4,
+    b_size: 2,
+    is_partial: false,
+    trial_count: 8,
+    is_pruned: false,
+  }
+
+  (algebra, trials) = case.setting()
   expect lost_laws(case, algebra, trials) == []
 }
 
 test "an equation whose variables can be swapped is only given under its widest conditions" (
-  case: Case,
+  case: ConditionalCase,
 ) {
   set_time_limit(120s)
-  (plain, trials) = case.conditional_setting()
+  (plain, trials) = case.setting()
   algebra = nearly_commutative(plain, case)
-  options = Options { ..case.conditional_options(), max_size: 3 }
+  options = case.conditional_options()
   found = algebra_lab(algebra, trials, conditions).discover(options).laws
   for _, laws in found.group_by(law => (law.left, law.right)) {
     repeats = laws.filter(
@@ -117,16 +130,20 @@ test "an equation whose variables can be swapped is only given under its widest 
   expect lost_laws(case, algebra, trials) == []
 }
 
-test "a search with conditions repeats, reads back, and keeps to its limits" (case: Case) {
+test "a search with conditions repeats, reads back, and keeps to its limits" (
+  case: ConditionalCase,
+  share: u8?,
+) {
   set_time_limit(120s)
-  (algebra, trials) = case.conditional_setting()
+  (algebra, trials) = case.setting()
   lab = algebra_lab(algebra, trials, conditions)
-  options = Options { ..case.conditional_options(), max_size: 3 }
+  options = case.conditional_options()
   full = lab.discover(options)
   expect full.laws.map(law => lab.parse("{law}")) == full.laws and lab.replay_all("{full}") == []
   expect lab.discover(Options { ..options, budget: full.expressions_tried }) == full
 
-  budget = (full.expressions_tried - 1) * Int(case.budget else 255) / 255
+  // The budget is some share of what's needed, or else just one too few.
+  budget = (full.expressions_tried - 1) * Int(share else 255) / 255
   limited = lab.discover(Options { ..options, budget })
   :out_of_budget(size) = limited.ending else panic("it ended as {limited.ending}")
   expect limited.expressions_tried == budget
@@ -141,10 +158,10 @@ test "a search with conditions repeats, reads back, and keeps to its limits" (ca
     and fewer.ending == :too_many_laws(next.left.symbol_count())
 }
 
-test "simpler values change nothing in a search" (case: Case) {
+test "simpler values change nothing in a search" (case: ConditionalCase) {
   set_time_limit(120s)
-  (algebra, trials) = case.conditional_setting()
-  options = Options { ..case.conditional_options(), max_size: 3 }
+  (algebra, trials) = case.setting()
+  options = case.conditional_options()
   expect algebra_lab(with_simpler_values(algebra, case, true), trials, conditions).discover(options)
     == algebra_lab(algebra, trials, conditions).discover(options)
 }

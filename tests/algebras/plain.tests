@@ -2,7 +2,7 @@
 // here uses the package's own way of evaluating, matching or enumerating.
 
 import laws { Expression, Law, Subject }
-import ./cases { Algebra, Assignment, Element, conditions, functions, tuples, types }
+import ./cases { Algebra, Assignment, Element, conditions, functions, min_successes, tuples, types }
 
 // Evaluating
 
@@ -237,7 +237,7 @@ pub fn is_eligible(law: Law, algebra: Algebra, trials: [Assignment]) -> Bool {
   in_sides = variables_in(law.left) + variables_in(law.right)
   not law.may_fail
     and variables_in(condition).all(name => in_sides.has(name))
-    and met.size >= 2
+    and met.size >= min_successes
     and met.all(values => agrees(law, algebra, values))
     and not trials.all(values => agrees(Law { ..law, may_fail: true }, algebra, values))
 }

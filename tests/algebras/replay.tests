@@ -1,15 +1,19 @@
 // Checks replays of one random algebra's laws against another.
 
-import laws { Options }
 import random
-import ./cases { Case, algebra_lab, conditions, random_algebra, sizes_of, with_simpler_values }
+import ./cases {
+  Case, ConditionalCase, algebra_lab, conditions, random_algebra, with_simpler_values,
+}
 import ./plain { agrees, is_broken_on, meets, plainly_simplified, value_of }
 
-test "a replay against other code passes or shows values that break the law" (case: Case) {
+test "a replay against other code passes or shows values that break the law" (
+  case: Case,
+  budget: u8?,
+) {
   (algebra, trials) = case.setting()
-  (changed, _) = Case { ..case, seed: case.seed +% 1 }.setting()
+  changed = case.changed_algebra()
   lab = algebra_lab(changed, trials)
-  for law in algebra_lab(algebra, trials).discover(case.options()).laws {
+  for law in algebra_lab(algebra, trials).discover(case.options(budget)).laws {
     never_succeeds = trials.all(values => value_of(law.left, changed, values) is none)
     holds = trials.all(values => agrees(law, changed, values)) and not never_succeeds
     :broken(shown) = lab.replay(law) else {
@@ -25,21 +29,27 @@ test "a replay against other code passes or shows values that break the law" (ca
   }
 }
 
-test "a counterexample's text blames its values just when they break the law" (case: Case) {
+test "a counterexample's text blames its values just when they break the law" (
+  case: Case,
+  budget: u8?,
+) {
   (algebra, trials) = case.setting()
   var rng = random.new(case.seed)
-  changed = random_algebra(sizes_of(case.a, case.b), 0.5, edit rng)
-  found = algebra_lab(algebra, trials).discover(case.options())
+  changed = random_algebra(case.sizes(), 0.5, edit rng)
+  found = algebra_lab(algebra, trials).discover(case.options(budget))
   for shown in algebra_lab(changed, trials).replay_all("{found}") {
     expect "{shown}".contains("on every trial") == agrees(shown.law, changed, shown.values)
   }
 }
 
-test "replay_all shows just what replay does, whatever is between the laws" (case: Case) {
+test "replay_all shows just what replay does, whatever is between the laws" (
+  case: Case,
+  budget: u8?,
+) {
   (algebra, trials) = case.setting()
-  (changed, _) = Case { ..case, seed: case.seed +% 1 }.setting()
+  changed = case.changed_algebra()
   lab = algebra_lab(changed, trials)
-  found = algebra_lab(algebra, trials).discover(case.options()).laws
+  found = algebra_lab(algebra, trials).discover(case.options(budget)).laws
   broken = found.filter_map(law => if lab.replay(law) is :broken(shown) { shown } else { none })
   expect broken.all(shown => shown.values.keys() == shown.law.variables())
   for separator in ["\n", "\r\n", " \n\n\t# x = y\n#\n  "] {
@@ -48,13 +58,13 @@ test "replay_all shows just what replay does, whatever is between the laws" (cas
 }
 
 test "a replay passes just if some trial meets the condition, and none of those breaks the law" (
-  case: Case,
+  case: ConditionalCase,
 ) {
   set_time_limit(120s)
-  (algebra, trials) = case.conditional_setting()
-  (changed, _) = Case { ..case, seed: case.seed +% 1 }.conditional_setting()
+  (algebra, trials) = case.setting()
+  changed = case.changed_algebra()
   lab = algebra_lab(changed, trials, conditions)
-  options = Options { ..case.conditional_options(), max_size: 3 }
+  options = case.conditional_options()
   for law in algebra_lab(algebra, trials, conditions).discover(options).laws {
     if law.condition is none { continue }
     met = trials.filter(values => meets(law.condition, changed, values))
@@ -74,14 +84,14 @@ test "a replay passes just if some trial meets the condition, and none of those 
 }
 
 test "a replay simplifies as a plain version does, and breaks the same laws" (
-  case: Case,
+  case: ConditionalCase,
   has_circles: Bool,
 ) {
   set_time_limit(120s)
-  (algebra, trials) = case.conditional_setting()
-  (changed, _) = Case { ..case, seed: case.seed +% 1 }.conditional_setting()
+  (algebra, trials) = case.setting()
+  changed = case.changed_algebra()
   simplifying = with_simpler_values(changed, case, has_circles)
-  options = Options { ..case.conditional_options(), max_size: 3 }
+  options = case.conditional_options()
   var rng = random.new(case.seed)
   kept = rng.sample(algebra_lab(algebra, trials, conditions).discover(options).laws, 6)
   text = kept.map(law => "{law}").join("\n")

@@ -2,16 +2,21 @@
 
 import laws { Options }
 import random
-import ./cases { Case, algebra_lab, every_assignment, functions, random_algebra, sizes_of }
+import ./cases {
+  Case, algebra_lab, every_assignment, functions, min_successes, random_algebra, sizes_of,
+}
 import ./plain { agrees, as_law, every_expression, is_special_case, plain_search, value_of }
 
-test "every law passes every trial, and none is a special case of an earlier one" (case: Case) {
+test "every law passes every trial, and none is a special case of an earlier one" (
+  case: Case,
+  budget: u8?,
+) {
   (algebra, trials) = case.setting()
-  found = algebra_lab(algebra, trials).discover(case.options()).laws
+  found = algebra_lab(algebra, trials).discover(case.options(budget)).laws
   for at, law in found {
     expect trials.all(values => agrees(law, algebra, values))
     expect trials.count(values => value_of(law.left, algebra, values) is not none)
-      >= min(2, trials.size)
+      >= min(min_successes, trials.size)
 
     expect not found[..at].any(earlier => is_special_case(law, earlier))
   }
@@ -20,24 +25,27 @@ test "every law passes every trial, and none is a special case of an earlier one
   expect sizes.is_sorted() and sizes.all(size => size <= 5)
 }
 
-test "a search repeats exactly, and its text replays as the same laws" (case: Case) {
+test "a search repeats exactly, and its text replays as the same laws" (case: Case, budget: u8?) {
   (algebra, trials) = case.setting()
-  found = algebra_lab(algebra, trials).discover(case.options())
+  found = algebra_lab(algebra, trials).discover(case.options(budget))
   lab = algebra_lab(algebra, trials)
-  expect lab.discover(case.options()) == found
+  expect lab.discover(case.options(budget)) == found
   expect found.laws.map(law => lab.parse("{law}")) == found.laws
   expect lab.replay_all("{found}") == []
 }
 
-test "a budget is kept to, and changes nothing in the sizes that were finished" (case: Case) {
+test "a budget is kept to, and changes nothing in the sizes that were finished" (
+  case: Case,
+  budget: u8?,
+) {
   (algebra, trials) = case.setting()
   lab = algebra_lab(algebra, trials)
-  full = lab.discover(Options { ..case.options(), budget: 100_000 })
-  limited = lab.discover(case.options())
+  full = lab.discover(case.options())
+  limited = lab.discover(case.options(budget))
   expect full.ending == :complete
-  expect limited.expressions_tried == min(full.expressions_tried, case.options().budget)
+  expect limited.expressions_tried == min(full.expressions_tried, case.options(budget).budget)
   if limited.ending is :out_of_budget(size) {
-    expect full.expressions_tried > case.options().budget
+    expect full.expressions_tried > case.options(budget).budget
     expect limited.laws.filter(law => law.left.symbol_count() < size)
       == full.laws.filter(law => law.left.symbol_count() < size)
   } else {
@@ -45,13 +53,13 @@ test "a budget is kept to, and changes nothing in the sizes that were finished" 
   }
 }
 
-test "max_laws only cuts the list short, and the ending says if it did" (case: Case) {
+test "max_laws only cuts the list short, and the ending says if it did" (case: Case, budget: u8?) {
   (algebra, trials) = case.setting()
   lab = algebra_lab(algebra, trials)
-  full = lab.discover(case.options())
+  full = lab.discover(case.options(budget))
   count = full.laws.size
   for max_laws in [0, count / 2, max(count - 1, 0), count] {
-    limited = lab.discover(Options { ..case.options(), max_laws })
+    limited = lab.discover(Options { ..case.options(budget), max_laws })
     if full.laws.get(max_laws) is some(next) {
       expect limited.laws == full.laws[..max_laws]
       expect limited.ending == :too_many_laws(next.left.symbol_count())
@@ -63,7 +71,7 @@ test "max_laws only cuts the list short, and the ending says if it did" (case: C
 
 test "with no pruning effort, a plain search finds the same laws and their instances" (case: Case) {
   (algebra, trials) = case.setting()
-  options = Options { ..case.options(), budget: 100_000, pruning_effort: 0 }
+  options = Options { ..case.options(), pruning_effort: 0 }
   found = algebra_lab(algebra, trials).discover(options)
   needed = min(options.min_successes, trials.size)
   (equations, tried) = plain_search(algebra, trials, options.max_size, needed)
