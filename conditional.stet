@@ -5,10 +5,10 @@ import ./budgets { Budget }
 import ./conditions { Conditions, is_called_for, partial_agreement }
 import ./expressions { Expression, Law }
 import ./groups { Groups }
+import ./options { Options }
 import ./proposals { propose }
 import ./pruning { Rules }
 import ./renaming { renamed, turned }
-import ./search { Options }
 import ./signatures { Signature }
 import ./trials { Subject, Trials }
 import ./widest { widest }

@@ -4,8 +4,8 @@ import bitset { BitSet }
 import ./budgets { Budget }
 import ./expressions { Expression, Law }
 import ./groups { Groups }
+import ./options { Options }
 import ./renaming { with_first_names }
-import ./search { Options }
 import ./signatures { Signature }
 import ./trials { Subject, Trials }
 
@@ -25,7 +25,7 @@ internal fn list_conditions<S: Subject>(
   claim budget.spent == old budget.spent + Groups.place.calls.size + try_condition.calls.size
   claim before Trials.meeting(_, call) { signature.is_condition(call) }
 
-  needed_successes = min(options.min_successes, trials.values.size)
+  needed_successes = options.needed_successes(trials.values.size)
   var arguments = Groups<S>.new(signature, trials.numbers()), found = List<(Expression, BitSet)>()
   for size in 1..options.max_condition_size + 1 {
     invariant budget.continues(old budget)

@@ -5,6 +5,7 @@ pub module
 
 import ./expressions
 import ./groups { Groups }
+import ./options
 import ./reading
 import ./search
 import ./signatures
@@ -23,9 +24,9 @@ pub trait Subject = trials.Subject
 pub type TrialCount = trials.TrialCount
 pub type Verdict<Value> = trials.Verdict<Value>
 pub type Counterexample<Value> = trials.Counterexample<Value>
-pub type SymbolCount = search.SymbolCount
-pub type ConditionSize = search.ConditionSize
-pub type Options = search.Options
+pub type SymbolCount = options.SymbolCount
+pub type ConditionSize = options.ConditionSize
+pub type Options = options.Options
 pub type Ending = search.Ending
 pub type Discovery = search.Discovery
 

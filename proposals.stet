@@ -4,9 +4,9 @@ import ./budgets { Budget }
 import ./enumeration { Candidate, Id, Node, is_buildable }
 import ./expressions { Expression, Law }
 import ./groups { Groups }
+import ./options { Options }
 import ./pruning { Rules }
 import ./renaming { renamed }
-import ./search { Options }
 import ./shortcuts
 import ./trials { Subject, Trials }
 
@@ -45,7 +45,7 @@ internal fn propose<S: Subject>(
   // A side can't fail on a trial that meets its law's condition.
   trial_count = groups.trial_numbers.size
   needed_successes = if conditions.is_empty() {
-    min(options.min_successes, trial_count)
+    options.needed_successes(trial_count)
   } else {
     trial_count
   }

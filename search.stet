@@ -8,35 +8,13 @@ import ./groups { Groups }
 import ./matching {
   Bindings, gives_condition, gives_sides, is_instance, keeps_types, only_applies, is_substitution,
 }
+import ./options { Options }
 import ./proposals { propose }
 import ./pruning { Rules }
-import ./reading { deepest_nesting }
 import ./renaming { renamed }
 import ./signatures { Signature }
-import ./trials { Subject, TrialCount, Trials }
+import ./trials { Subject, Trials }
 import ./widest { widest }
-
-// A larger expression might be nested too deeply to be read back.
-pub type SymbolCount = Int where 1 <= it <= deepest_nesting
-pub type ConditionSize = Int where 0 <= it <= deepest_nesting
-
-pub data Options {
-  // The most symbols on either side of a law. `reverse(xs ++ ys)` has four.
-  max_size: SymbolCount = 7,
-  // The most expressions to try.
-  budget: Size = 100_000,
-  // The most laws to return. Each one slows the pruning of the rest, so with functions that obey
-  // thousands, the budget alone would allow a search of hours.
-  max_laws: Size = 500,
-  // An expression that sometimes fails has to succeed on this many trials to be in a law. With less
-  // evidence, its laws would often be coincidences. A condition has to be met on this many too.
-  min_successes: TrialCount = 10,
-  // How many expressions to rewrite in trying to derive a law from earlier ones. With 0, only
-  // direct instances of an earlier law are left out.
-  pruning_effort: Size = 100,
-  // The most symbols in a law's condition. `length(xs) <= n` has four. With 0, none is tried.
-  max_condition_size: ConditionSize = 3,
-}
 
 // A search that was cut short holds the size that it was on. Every smaller one was finished.
 pub type Ending = complete | out_of_budget(Int) | too_many_laws(Int)
@@ -202,7 +180,7 @@ fn new_law<S: Subject>(
     return if trials.judge(proposal) is :passed { proposal } else { none }
   }
 
-  confirmed(proposal, trials, min(options.min_successes, trials.values.size))
+  confirmed(proposal, trials, options.needed_successes(trials.values.size))
 }
 
 // A proposal has to be tried again, because renaming gave its variables other values. If it doesn't
