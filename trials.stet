@@ -106,7 +106,7 @@ internal fn Trials.numbers(self) -> List<Size> { List.filled_by(@values.size, tr
 
 // Returns none if any call in the expression fails.
 internal fn Trials.outcome(self, expression: Expression, values: Map<Text, S.Value>) -> S.Value? {
-  claim identical(result, @value_of(expression, values))
+  claim identical(result, @outcome_on(expression, values))
 
   match expression {
     :variable(name) => values[name]
@@ -120,7 +120,7 @@ internal fn Trials.outcome(self, expression: Expression, values: Map<Text, S.Val
 
 // A condition isn't met if it fails, or one of its arguments does.
 fn Trials.meets(self, condition: Expression, values: Map<Text, S.Value>) -> Bool {
-  claim result == @is_met_by(condition, values)
+  claim result == @is_met_on(condition, values)
 
   :call(name, arguments) = condition else panic("a condition is a call")
   var given = List<S.Value>()
@@ -168,9 +168,9 @@ internal fn Trials.evidence(self, law: Law, values: Map<Text, S.Value>) -> Evide
   claim (result is :breaks(_)) == @is_broken_on(law, values)
   claim if result is :breaks(failures) { failures == @failures_on(law, values) }
   claim (result == :supports)
-    == (@applies_to(law, values)
+    == (@applies_on(law, values)
       and @agrees_on(law, values)
-      and @value_of(law.left, values) is not none)
+      and @outcome_on(law.left, values) is not none)
 
   if law.condition is some(condition) and not @meets(condition, values) { return :says_nothing }
   match (@outcome(law.left, values), @outcome(law.right, values)) {
@@ -195,7 +195,7 @@ internal fn Trials.judge(self, law: Law) -> Verdict<S.Value> {
     // A trial that meets the condition either succeeds or breaks the law.
     invariant has_succeeded
       or law.may_fail
-      or every earlier in 0..trial { not @applies(law, earlier) }
+      or every earlier in 0..trial { not @applies_on(law, @values[earlier]) }
 
     match @evidence(law, @values[trial]) {
       :supports => has_succeeded = true
@@ -217,7 +217,7 @@ internal fn Trials.counterexample(
   given: Map<Text, S.Value>,
 ) -> Counterexample<S.Value> {
   claim @shows(law, given, result)
-  claim if @applies_to(law, given) { @reproduces(result) }
+  claim if @applies_on(law, given) { @reproduces(result) }
   claim if @is_broken_on(law, given) { @is_refuted_by(law, result) }
 
   values = values_named(law.variables(), given)
@@ -245,53 +245,38 @@ fn values_named<Value: Copy + Owned>(names: [Text], values: Map<Text, Value>) ->
   chosen
 }
 
-// The claims are written in terms of these definitions, which are never compiled.
+// The claims are written in terms of these definitions, which are never compiled. One whose name
+// ends in `_on` takes a value for each variable. None takes a trial's number.
 
-spec fn Trials.meaning(self, expression: Expression, trial: Int) -> S.Value? {
-  @value_of(expression, @values.get(trial) else Map())
-}
-
-spec fn Trials.value_of(self, expression: Expression, values: Map<Text, S.Value>) -> S.Value? {
+spec fn Trials.outcome_on(self, expression: Expression, values: Map<Text, S.Value>) -> S.Value? {
   match expression {
     :variable(name) => try values.get(name)
     :call(name, arguments) => {
-      outcomes = arguments.map(argument => @value_of(argument, values))
+      outcomes = arguments.map(argument => @outcome_on(argument, values))
       if outcomes.any(outcome => outcome is none) { return none }
       @subject.evaluate(name, outcomes.filter_map(outcome => outcome))
     }
   }
 }
 
-spec fn Trials.is_met_by(self, condition: Expression, values: Map<Text, S.Value>) -> Bool {
+spec fn Trials.is_met_on(self, condition: Expression, values: Map<Text, S.Value>) -> Bool {
   :call(name, arguments) = condition else return false
-  outcomes = arguments.map(argument => @value_of(argument, values))
+  outcomes = arguments.map(argument => @outcome_on(argument, values))
   if outcomes.any(outcome => outcome is none) { return false }
   @subject.evaluate_condition(name, outcomes.filter_map(outcome => outcome)) == true
 }
 
-spec fn Trials.is_met_on(self, condition: Expression, trial: Int) -> Bool {
-  @is_met_by(condition, @values.get(trial) else Map())
-}
-
 internal spec fn Trials.times_met(self, condition: Expression) -> Int {
-  range_list(0, @values.size).count(trial => @is_met_on(condition, trial))
+  @values.count(values => @is_met_on(condition, values))
 }
 
 // The law has no condition, or the values meet it.
-spec fn Trials.applies_to(self, law: Law, values: Map<Text, S.Value>) -> Bool {
-  if law.condition is some(condition) { @is_met_by(condition, values) } else { true }
-}
-
-spec fn Trials.applies(self, law: Law, trial: Int) -> Bool {
-  @applies_to(law, @values.get(trial) else Map())
-}
-
-spec fn Trials.agrees(self, law: Law, trial: Int) -> Bool {
-  @agrees_on(law, @values.get(trial) else Map())
+spec fn Trials.applies_on(self, law: Law, values: Map<Text, S.Value>) -> Bool {
+  if law.condition is some(condition) { @is_met_on(condition, values) } else { true }
 }
 
 spec fn Trials.agrees_on(self, law: Law, values: Map<Text, S.Value>) -> Bool {
-  match (@value_of(law.left, values), @value_of(law.right, values)) {
+  match (@outcome_on(law.left, values), @outcome_on(law.right, values)) {
     (some(left), some(right)) => @subject.is_same(left, right)
     (none, none) => law.may_fail
     else => false
@@ -299,43 +284,41 @@ spec fn Trials.agrees_on(self, law: Law, values: Map<Text, S.Value>) -> Bool {
 }
 
 internal spec fn Trials.is_broken_on(self, law: Law, values: Map<Text, S.Value>) -> Bool {
-  @applies_to(law, values) and not @agrees_on(law, values)
+  @applies_on(law, values) and not @agrees_on(law, values)
 }
 
 internal spec fn Trials.failures_on(self, law: Law, values: Map<Text, S.Value>) -> Failures {
   Failures {
-    left: @value_of(law.left, values) is none,
-    right: @value_of(law.right, values) is none,
+    left: @outcome_on(law.left, values) is none,
+    right: @outcome_on(law.right, values) is none,
   }
 }
 
 internal spec fn Trials.success_count(self, expression: Expression) -> Int {
-  range_list(0, @values.size).count(trial => @meaning(expression, trial) is not none)
+  @values.count(values => @outcome_on(expression, values) is not none)
 }
 
 spec fn Trials.ever_succeeds(self, law: Law) -> Bool {
-  any trial in 0..@values.size {
-    @applies(law, trial) and @meaning(law.left, trial) is not none
+  any values in @values {
+    @applies_on(law, values) and @outcome_on(law.left, values) is not none
   }
 }
 
 internal spec fn Trials.holds(self, law: Law) -> Bool {
   opaque
 
-  @ever_succeeds(law)
-    and every trial in 0..@values.size { not @applies(law, trial) or @agrees(law, trial) }
+  @ever_succeeds(law) and every values in @values { not @is_broken_on(law, values) }
 }
 
 // Some trial meets the condition, and on each that does, both sides succeed and are the same.
 internal spec fn Trials.bear_out(self, law: Law, condition: Expression) -> Bool {
-  (any trial in 0..@values.size { @is_met_on(condition, trial) })
-    and every trial in 0..@values.size {
-      if @is_met_on(condition, trial) {
-        @meaning(law.left, trial) is some(left)
-          and @meaning(law.right, trial) is some(right)
-          and @subject.is_same(left, right)
-      }
+  (any values in @values { @is_met_on(condition, values) }) and every values in @values {
+    if @is_met_on(condition, values) {
+      @outcome_on(law.left, values) is some(left)
+        and @outcome_on(law.right, values) is some(right)
+        and @subject.is_same(left, right)
     }
+  }
 }
 
 // The counterexample shows the results that its values give. Those values break the law, unless it
@@ -383,13 +366,13 @@ internal spec fn Trials.is_broken_by(self, law: Law, shown: Counterexample<S.Val
       and shown.values.is_empty()
       and shown.left is none
       and shown.right is none
-      and every trial in 0..@values.size { not @applies(law, trial) }
+      and every values in @values { not @applies_on(law, values) }
   }
 
-  any trial in 0..@values.size {
-    @applies(law, trial)
-      and @shows(law, @values[trial], shown)
-      and (not @agrees(law, trial) or not @ever_succeeds(law))
+  any values in @values {
+    @applies_on(law, values)
+      and @shows(law, values, shown)
+      and (not @agrees_on(law, values) or not @ever_succeeds(law))
   }
 }
 
@@ -401,8 +384,8 @@ spec fn Trials.shows(
 ) -> Bool {
   shown.law == law
     and not shown.is_condition_unmet
-    and identical(shown.left, @value_of(law.left, values))
-    and identical(shown.right, @value_of(law.right, values))
+    and identical(shown.left, @outcome_on(law.left, values))
+    and identical(shown.right, @outcome_on(law.right, values))
     and every name: Text { shown.values.has(name) == law.mentions(name) }
     and every name, value in shown.values { identical(values.get(name), some(value)) }
 }
@@ -413,9 +396,9 @@ internal spec fn Trials.reproduces(self, shown: Counterexample<S.Value>) -> Bool
   opaque
 
   if shown.is_condition_unmet { return true }
-  if shown.law.condition is some(call) and not @is_met_by(call, shown.values) { return false }
-  identical(shown.left, @value_of(shown.law.left, shown.values))
-    and identical(shown.right, @value_of(shown.law.right, shown.values))
+  if shown.law.condition is some(call) and not @is_met_on(call, shown.values) { return false }
+  identical(shown.left, @outcome_on(shown.law.left, shown.values))
+    and identical(shown.right, @outcome_on(shown.law.right, shown.values))
 }
 
 proof fn Trials.ignores_other_variables(
@@ -428,18 +411,18 @@ proof fn Trials.ignores_other_variables(
     if expression.mentions(name) { identical(a.get(name), b.get(name)) }
   }
 
-  claim identical(@value_of(expression, a), @value_of(expression, b))
+  claim identical(@outcome_on(expression, a), @outcome_on(expression, b))
 
   if expression is :call(_, arguments) {
     prove every argument in arguments {
-      identical(@value_of(argument, a), @value_of(argument, b))
+      identical(@outcome_on(argument, a), @outcome_on(argument, b))
     } by {
       @ignores_other_variables(argument, a, b)
     }
 
     prove identical(
-      arguments.map(argument => @value_of(argument, a)),
-      arguments.map(argument => @value_of(argument, b)),
+      arguments.map(argument => @outcome_on(argument, a)),
+      arguments.map(argument => @outcome_on(argument, b)),
     )
   }
 }
@@ -454,11 +437,11 @@ proof fn Trials.answer_ignores_other_variables(
     if condition.mentions(name) { identical(a.get(name), b.get(name)) }
   }
 
-  claim @is_met_by(condition, a) == @is_met_by(condition, b)
+  claim @is_met_on(condition, a) == @is_met_on(condition, b)
 
   if condition is :call(_, arguments) {
     prove every argument in arguments {
-      identical(@value_of(argument, a), @value_of(argument, b))
+      identical(@outcome_on(argument, a), @outcome_on(argument, b))
     } by {
       @ignores_other_variables(argument, a, b)
     }
