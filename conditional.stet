@@ -5,12 +5,14 @@ import ./budgets { Budget }
 import ./conditions { Conditions, is_called_for, partial_agreement }
 import ./expressions { Expression, Law }
 import ./groups { Groups }
+import ./judging { judge }
 import ./options { Options }
 import ./proposals { propose }
 import ./pruning { Rules }
 import ./renaming { renamed, turned }
 import ./signatures { Signature }
-import ./trials { Subject, Trials }
+import ./subjects { Subject }
+import ./trials { Trials }
 import ./widest { widest }
 
 // A search on some of the trials, and the calls of conditions that are met on just those.
@@ -53,7 +55,7 @@ internal fn propose_conditional<S: Subject>(
   claim every renamed(_, _) returned narrow { narrow.condition is not none }
   claim budget.continues(old budget)
   claim budget.spent == old budget.spent + Groups.place.calls.size
-  claim before Trials.judge(_, law) { signature.fits(law) }
+  claim before judge(_, law) { signature.fits(law) }
   claim before Trials.agreeing(_, law) { signature.fits(law) }
   claim before Trials.meeting(_, call) { signature.is_condition(call) }
 

@@ -4,10 +4,12 @@ import bitset { BitSet }
 import ./budgets { Budget }
 import ./expressions { Expression, Law }
 import ./groups { Groups }
+import ./judging { judge }
 import ./options { Options }
 import ./renaming { with_first_names }
 import ./signatures { Signature }
-import ./trials { Subject, Trials }
+import ./subjects { Subject }
+import ./trials { Trials }
 
 // The calls that enough trials meet, with those that the most do first.
 internal type Conditions { met: Map<Expression, BitSet> }
@@ -124,7 +126,7 @@ internal fn Conditions.meeting<S: Subject>(self, trials: Trials<S>, law: Law) ->
 
 // Returns the trials on which an equation's sides agree, or none if it needs no condition.
 internal fn partial_agreement<S: Subject>(trials: Trials<S>, equation: Law) -> BitSet? {
-  if trials.judge(Law { ..equation, may_fail: true }) is :passed { return none }
+  if judge(trials, Law { ..equation, may_fail: true }) is :passed { return none }
   trials.agreeing(equation)
 }
 

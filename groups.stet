@@ -6,7 +6,8 @@
 
 import ./enumeration { Candidate, Catalog, Id, Node, is_buildable }
 import ./signatures { Signature }
-import ./trials { Subject, Trials }
+import ./subjects { Subject }
+import ./trials { Trials }
 
 internal type Groups<S: Subject> {
   internal readonly catalog: Catalog,

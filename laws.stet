@@ -3,13 +3,16 @@
 
 pub module
 
+import ./counterexamples { comes_from_trials, fails_as_at_first, is_truthful }
 import ./expressions
 import ./groups { Groups }
+import ./judging
 import ./options
 import ./reading
 import ./search
 import ./signatures
 import ./simplifying
+import ./subjects
 import ./trials
 
 pub type Type = signatures.Type
@@ -20,10 +23,10 @@ pub type SignatureError = signatures.SignatureError
 pub type Expression = expressions.Expression
 pub type Law = expressions.Law
 pub type LawError = reading.LawError
-pub trait Subject = trials.Subject
+pub trait Subject = subjects.Subject
 pub type TrialCount = trials.TrialCount
-pub type Verdict<Value> = trials.Verdict<Value>
-pub type Counterexample<Value> = trials.Counterexample<Value>
+pub type Verdict<Value> = judging.Verdict<Value>
+pub type Counterexample<Value> = counterexamples.Counterexample<Value>
 pub type SymbolCount = options.SymbolCount
 pub type ConditionSize = options.ConditionSize
 pub type Options = options.Options
@@ -76,16 +79,16 @@ pub fn Lab.parse(self, text: Str) -> Law fails LawError {
 // been removed.
 pub fn Lab.replay(self, law: Law) -> Verdict<S.Value> fails LawError {
   claim succeeds == @signature.fits(law)
-  claim before trials.Trials.judge(_, run) { @signature.fits(run) }
+  claim before judging.judge(_, run) { @signature.fits(run) }
   claim if succeeds { (result is :passed) == @trials.holds(law) }
-  claim if succeeds and result is :broken(shown) { @trials.justifies(law, shown) }
+  claim if succeeds and result is :broken(shown) { is_truthful(shown, law, @trials) }
 
   // Simplifying doesn't swap the fault that was found for another.
-  claim if succeeds and result is :broken(shown) { @trials.fails_as_at_first(law, shown) }
+  claim if succeeds and result is :broken(shown) { fails_as_at_first(shown, law, @trials) }
 
   // With no way to simplify, the values are a trial's own.
   claim if succeeds and result is :broken(shown) and @trials.has_no_simpler_values() {
-    @trials.is_broken_by(law, shown)
+    comes_from_trials(shown, law, @trials)
   }
 
   // A law with a condition never passes for want of evidence.
@@ -94,7 +97,7 @@ pub fn Lab.replay(self, law: Law) -> Verdict<S.Value> fails LawError {
   }
 
   reading.check_law(@signature, law)
-  :broken(first) = @trials.judge(law) else return :passed
+  :broken(first) = judging.judge(@trials, law) else return :passed
   :broken(simplifying.simplified(@signature, @trials, first))
 }
 
@@ -104,7 +107,7 @@ pub fn Lab.replay_all(self, text: Str) -> List<Counterexample<S.Value>> fails La
   spec lines = reading.law_lines(text)
 
   claim succeeds == every line in lines { reading.parse_law(@signature, line.trim()) succeeds }
-  claim before trials.Trials.judge(_, run) { @signature.fits(run) }
+  claim before judging.judge(_, run) { @signature.fits(run) }
 
   // A test that passes has no broken law on any of its lines.
   claim if succeeds {
@@ -119,21 +122,21 @@ pub fn Lab.replay_all(self, text: Str) -> List<Counterexample<S.Value>> fails La
   }
 
   claim if succeeds {
-    every shown in result { @trials.justifies(shown.law, shown) }
+    every shown in result { is_truthful(shown, shown.law, @trials) }
   }
 
   claim if succeeds {
-    every shown in result { @trials.fails_as_at_first(shown.law, shown) }
+    every shown in result { fails_as_at_first(shown, shown.law, @trials) }
   }
 
   claim if succeeds and @trials.has_no_simpler_values() {
-    every shown in result { @trials.is_broken_by(shown.law, shown) }
+    every shown in result { comes_from_trials(shown, shown.law, @trials) }
   }
 
-  var counterexamples = List<Counterexample<S.Value>>()
+  var broken = List<Counterexample<S.Value>>()
   for law in reading.parse_laws(@signature, text) {
-    if @replay(law) is :broken(shown) { counterexamples.push(shown) }
+    if @replay(law) is :broken(shown) { broken.push(shown) }
   }
 
-  counterexamples
+  broken
 }

@@ -8,7 +8,8 @@ import ./options { Options }
 import ./pruning { Rules }
 import ./renaming { renamed }
 import ./shortcuts
-import ./trials { Subject, Trials }
+import ./subjects { Subject }
+import ./trials { Trials }
 
 // Leaves out the equations that are quickly seen to follow from the rules. With conditions,
 // `groups` compares expressions on the trials that meet them, and an equation is proposed under

@@ -5,6 +5,7 @@ import ./conditional { is_warranted, propose_conditional, start_subsearches }
 import ./conditions { Conditions, list_conditions, try_condition }
 import ./expressions { Law }
 import ./groups { Groups }
+import ./judging { judge }
 import ./matching {
   Bindings, gives_condition, gives_sides, is_instance, keeps_types, only_applies, is_substitution,
 }
@@ -13,7 +14,8 @@ import ./proposals { propose }
 import ./pruning { Rules }
 import ./renaming { renamed }
 import ./signatures { Signature }
-import ./trials { Subject, Trials }
+import ./subjects { Subject }
+import ./trials { Trials }
 import ./widest { widest }
 
 // A search that was cut short holds the size that it was on. Every smaller one was finished.
@@ -52,7 +54,7 @@ internal fn discover<S: Subject>(
   claim has_no_instances(result.laws)
 
   // Only what's well typed is run. `Groups.place` requires the same.
-  claim before Trials.judge(_, law) { signature.fits(law) }
+  claim before judge(_, law) { signature.fits(law) }
   claim before Trials.agreeing(_, law) { signature.fits(law) }
   claim before Trials.meeting(_, call) { signature.is_condition(call) }
   claim before Trials.successes(_, side) {
@@ -177,7 +179,7 @@ fn new_law<S: Subject>(
 
   if rules.imply(proposal, effort, call => conditions.ensures(proposal, call)) { return none }
   if proposal.condition is not none {
-    return if trials.judge(proposal) is :passed { proposal } else { none }
+    return if judge(trials, proposal) is :passed { proposal } else { none }
   }
 
   confirmed(proposal, trials, options.needed_successes(trials.values.size))
@@ -188,7 +190,7 @@ fn new_law<S: Subject>(
 fn confirmed<S: Subject>(proposal: Law, trials: Trials<S>, needed_successes: Int) -> Law? {
   successes = trials.successes(proposal.left)
   law = Law { ..proposal, may_fail: successes < trials.values.size }
-  if successes >= needed_successes and trials.judge(law) is :passed { law } else { none }
+  if successes >= needed_successes and judge(trials, law) is :passed { law } else { none }
 }
 
 // Orders the proposals of one size. General ones come first, so that their special cases are

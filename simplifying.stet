@@ -1,8 +1,11 @@
 // Makes a counterexample simpler, by changing one variable at a time.
 
+import ./counterexamples { Counterexample, Failures, counterexample, failures_on, is_truthful }
 import ./expressions { Law }
+import ./judging { evidence }
 import ./signatures { Signature }
-import ./trials { Counterexample, Failures, Subject, Trials }
+import ./subjects { Subject }
+import ./trials { Trials }
 
 // This is what ends a replay if the simpler values go round in a circle.
 const max_changes = 1000
@@ -14,8 +17,8 @@ internal fn simplified<S: Subject>(
   trials: Trials<S>,
   take first: Counterexample<S.Value>,
 ) -> Counterexample<S.Value> {
-  claim if trials.justifies(first.law, first) { trials.justifies(first.law, result) }
-  claim if trials.justifies(first.law, first) {
+  claim if is_truthful(first, first.law, trials) { is_truthful(result, first.law, trials) }
+  claim if is_truthful(first, first.law, trials) {
     (result.left is none) == (first.left is none)
       and (result.right is none) == (first.right is none)
   }
@@ -32,15 +35,15 @@ internal fn simplified<S: Subject>(
     decreases max_changes - tried
 
     // The values break the law all along, so it's safe to stop after any change.
-    invariant if trials.justifies(first.law, first) {
-      trials.is_broken_on(first.law, values) and trials.failures_on(first.law, values) == failures
+    invariant if is_truthful(first, first.law, trials) {
+      trials.is_broken_on(first.law, values) and failures_on(trials, first.law, values) == failures
     }
 
     values =
       first_kept_change(signature, trials, first.law, failures, values, edit tried) else break
   }
 
-  if tried == 0 { first } else { trials.counterexample(first.law, values) }
+  if tried == 0 { first } else { counterexample(trials, first.law, values) }
 }
 
 // Returns the values with the first change that still breaks the law with these failures. Returns
@@ -56,7 +59,7 @@ fn first_kept_change<S: Subject>(
   require tried < max_changes
   claim if result is some(changed) {
     trials.is_broken_on(law, changed)
-      and trials.failures_on(law, changed) == failures
+      and failures_on(trials, law, changed) == failures
       and tried > old tried
   }
 
@@ -91,5 +94,5 @@ fn try_change<S: Subject>(
 ) -> Map<Text, S.Value>? {
   var changed = copy values
   changed[name] = simpler
-  if trials.evidence(law, changed) == :breaks(failures) { changed } else { none }
+  if evidence(trials, law, changed) == :breaks(failures) { changed } else { none }
 }

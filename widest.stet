@@ -5,7 +5,8 @@ import ./conditions { Conditions }
 import ./expressions { Law }
 import ./renaming { renamed, turned }
 import ./signatures { Signature }
-import ./trials { Subject, Trials }
+import ./subjects { Subject }
+import ./trials { Trials }
 
 // The trials that meet a law's condition as it's written, and with its variables swapped so as to
 // leave the equation the same. A swap can only do that by turning each side into the other, so
