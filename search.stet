@@ -1,8 +1,7 @@
 // The search for laws: enumerate, group, prune and confirm, a size at a time.
 
 import ./budgets { Budget }
-import ./conditional { is_warranted, propose_conditional, start_subsearches }
-import ./conditions { Conditions, list_conditions, try_condition }
+import ./condition_calls { ConditionCalls, list_calls, try_call }
 import ./expressions { Law }
 import ./groups { Groups }
 import ./judging { judge }
@@ -15,6 +14,7 @@ import ./pruning { Rules }
 import ./renaming { renamed }
 import ./signatures { Signature }
 import ./subjects { Subject }
+import ./subsearches { is_warranted, propose_conditional, start_subsearches }
 import ./trials { Trials }
 import ./widest { widest }
 
@@ -63,7 +63,7 @@ internal fn discover<S: Subject>(
 
   claim result.expressions_tried <= options.budget
   claim if result.ending is :out_of_budget(_) { result.expressions_tried == options.budget }
-  claim Groups.place.calls.size + try_condition.calls.size == result.expressions_tried
+  claim Groups.place.calls.size + try_call.calls.size == result.expressions_tried
 
   // It tried everything in the sizes that it says it finished.
   claim groups.catalog.signature == signature
@@ -90,13 +90,13 @@ internal fn discover<S: Subject>(
   }
 
   var laws = List<Law>(), rules = Rules(), budget = Budget(options.budget)
-  conditions = list_conditions(signature, trials, options, edit budget)
-  var subsearches = start_subsearches(signature, trials, conditions)
+  listed = list_calls(signature, trials, options, edit budget)
+  var subsearches = start_subsearches(signature, trials, listed)
   for size in 1..options.max_size + 1 {
     // So a search that stops in this size has finished all the smaller ones.
     invariant groups.has_finished(size - 1)
     invariant budget.total == options.budget
-    invariant budget.spent == Groups.place.calls.size + try_condition.calls.size
+    invariant budget.spent == Groups.place.calls.size + try_call.calls.size
     invariant has_no_instances(laws)
     invariant has_considered_all_but([]) and has_every_new_law(laws)
     invariant every law in laws { signature.fits(law) and trials.holds(law) }
@@ -106,7 +106,7 @@ internal fn discover<S: Subject>(
       edit subsearches,
       signature,
       trials,
-      conditions,
+      listed,
       size,
       rules,
       options,
@@ -123,7 +123,7 @@ internal fn discover<S: Subject>(
       invariant has_considered_all_but(preferred[at..]) and has_every_new_law(laws)
       invariant every law in laws { signature.fits(law) and trials.holds(law) }
 
-      law = new_law(proposal, laws, rules, trials, options, signature, conditions) else continue
+      law = new_law(proposal, laws, rules, trials, options, signature, listed) else continue
       if laws.size == options.max_laws {
         return Discovery { laws, ending: :too_many_laws(size), expressions_tried: budget.spent }
       }
@@ -148,7 +148,7 @@ fn new_law<S: Subject>(
   trials: Trials<S>,
   options: Options,
   signature: Signature,
-  conditions: Conditions,
+  listed: ConditionCalls,
 ) -> Law? {
   claim if result is some(law) {
     if proposal.condition is none {
@@ -177,7 +177,7 @@ fn new_law<S: Subject>(
     return none
   }
 
-  if rules.imply(proposal, effort, call => conditions.ensures(proposal, call)) { return none }
+  if rules.imply(proposal, effort, call => listed.ensures(proposal, call)) { return none }
   if proposal.condition is not none {
     return if judge(trials, proposal) is :passed { proposal } else { none }
   }

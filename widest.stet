@@ -1,7 +1,8 @@
-// Chooses the widest of the conditions that an equation holds under.
+// Chooses the widest of the conditions that an equation holds under. To be wider than another, a
+// condition has to be met on all of its trials, and not just on more.
 
 import bitset { BitSet }
-import ./conditions { Conditions }
+import ./condition_calls { ConditionCalls }
 import ./expressions { Law }
 import ./renaming { renamed, turned }
 import ./signatures { Signature }
@@ -18,7 +19,7 @@ data Reach { law: Law, written: BitSet, swapped: BitSet }
 internal fn widest<S: Subject>(
   signature: Signature,
   trials: Trials<S>,
-  conditions: Conditions,
+  listed: ConditionCalls,
   laws: [Law],
 ) -> List<Law> {
   proved require every law in laws { law.condition is not none }
@@ -37,7 +38,7 @@ internal fn widest<S: Subject>(
         or any other in laws { kept.has(other) and other.equation() == law.equation() }
     }
 
-    chosen = widest_reaches(rivals.map(law => reach_of(signature, trials, conditions, law)))
+    chosen = widest_reaches(rivals.map(law => reach_of(signature, trials, listed, law)))
     kept.extend(chosen.map(reach => reach.law))
     prove rivals.has(chosen[0].law)
     prove laws.has(chosen[0].law)
@@ -51,22 +52,22 @@ internal fn widest<S: Subject>(
 fn reach_of<S: Subject>(
   signature: Signature,
   trials: Trials<S>,
-  conditions: Conditions,
+  listed: ConditionCalls,
   law: Law,
 ) -> Reach {
   claim result.law == law
 
   other = turned(signature, law)
-  written = conditions.meeting(trials, law)
+  written = listed.meeting(trials, law)
   is_symmetric = other.left == law.left and other.right == law.right
   Reach {
     law,
     written,
-    swapped: if is_symmetric { conditions.meeting(trials, other) } else { written },
+    swapped: if is_symmetric { listed.meeting(trials, other) } else { written },
   }
 }
 
-// Takes the first that has none wider, drops those that it includes, and starts again. Sorting
+// Takes the first that has none wider, drops those that it covers, and starts again. Sorting
 // wouldn't do, since a condition can be met on more trials than another as it's written, and on
 // fewer when it's swapped.
 fn widest_reaches(reaches: [Reach]) -> List<Reach> {
@@ -91,27 +92,35 @@ fn widest_reaches(reaches: [Reach]) -> List<Reach> {
     }
 
     chosen = rest.remove(at)
-    rest.retain(other => not chosen.includes(other))
+    rest.retain(other => not chosen.covers(other))
     kept.push(chosen)
   }
 
   kept
 }
 
-fn Reach.includes(self, other: Reach) -> Bool { @compares(other, (own, its) => own.has_all(its)) }
-
-// Two conditions that the same trials meet as they're written are tied, even if they differ when
-// swapped.
-fn Reach.is_wider_than(self, other: Reach) -> Bool {
-  @exceeds(other) and not other.exceeds(self) and @written.key() != other.written.key()
+// With some swap or none, it's met on all of the other's trials. So the other's law adds nothing.
+fn Reach.covers(self, other: Reach) -> Bool {
+  @for_some_swap(other, (own, its) => own.has_all(its))
 }
 
-fn Reach.exceeds(self, other: Reach) -> Bool {
-  @compares(other, (own, its) => own.has_all(its) and not its.has_all(own))
+// It should stay in place of the other. Two conditions that the same trials meet as they're written
+// are tied, even if they differ when swapped, and so are two that each have trials to spare.
+fn Reach.is_wider_than(self, other: Reach) -> Bool {
+  @covers_with_trials_to_spare(other)
+    and not other.covers_with_trials_to_spare(self)
+    and @written.key() != other.written.key()
+}
+
+// This can be true both ways round, since each way may use a different swap. The trials are only a
+// sample, so a condition that's the wider of two as they're written can be the narrower when both
+// are swapped.
+fn Reach.covers_with_trials_to_spare(self, other: Reach) -> Bool {
+  @for_some_swap(other, (own, its) => own.has_all(its) and not its.has_all(own))
 }
 
 // Says whether the test passes with either condition swapped, or both, or neither.
-fn Reach.compares(self, other: Reach, passes: fn(BitSet, BitSet) -> Bool) -> Bool {
+fn Reach.for_some_swap(self, other: Reach, passes: fn(BitSet, BitSet) -> Bool) -> Bool {
   passes(@written, other.written)
     or passes(@written, other.swapped)
     or passes(@swapped, other.written)

@@ -31,6 +31,12 @@ test "of two that are the same once one is swapped, the first stays" {
   expect staying([("1", "23"), ("23", "1")]) == [0]
 }
 
+test "of two that each cover the other with trials to spare, the first stays" {
+  one = ("12", "3")
+  other = ("1", "34")
+  expect staying([one, other]) == [0] and staying([other, one]) == [0]
+}
+
 test "a swap shows which is wider, unless the same trials meet both as they're written" {
   expect staying([("1", "2"), ("23", "1")]) == [1]
   expect staying([("1", "2"), ("1", "23")]) == [0]

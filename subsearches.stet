@@ -1,8 +1,8 @@
-// Proposes laws with conditions, by repeating the search on the trials that meet each condition.
+// Proposes laws with conditions, by repeating the search on the trials that meet each listed call.
 
 import bitset { BitSet }
 import ./budgets { Budget }
-import ./conditions { Conditions, is_called_for, partial_agreement }
+import ./condition_calls { ConditionCalls, is_called_for, partial_agreement }
 import ./expressions { Expression, Law }
 import ./groups { Groups }
 import ./judging { judge }
@@ -21,11 +21,11 @@ internal type Subsearch<S: Subject> { calls: List<Expression>, groups: Groups<S>
 internal fn start_subsearches<S: Subject>(
   signature: Signature,
   trials: Trials<S>,
-  conditions: Conditions,
+  listed: ConditionCalls,
 ) -> List<Subsearch<S>> {
-  claim are_under(result, signature, conditions)
+  claim are_under(result, signature, listed)
 
-  conditions.by_trials(signature, trials.values.size).map((trial_numbers, calls) => {
+  listed.to_search_under(signature, trials.values.size).map((trial_numbers, calls) => {
     Subsearch { calls, groups: Groups<S>.new(signature, trial_numbers) }
   })
 }
@@ -36,16 +36,16 @@ internal fn propose_conditional<S: Subject>(
   edit subsearches: List<Subsearch<S>>,
   signature: Signature,
   trials: Trials<S>,
-  conditions: Conditions,
+  listed: ConditionCalls,
   size: Int,
   rules: Rules,
   options: Options,
   edit budget: Budget,
 ) -> List<Law> {
-  proved require conditions.are_usable(signature, trials, options.min_successes)
-  proved require are_under(subsearches, signature, conditions)
+  proved require listed.are_usable(signature, trials, options.min_successes)
+  proved require are_under(subsearches, signature, listed)
 
-  claim are_under(subsearches, signature, conditions)
+  claim are_under(subsearches, signature, listed)
   claim every proposal in result {
     signature.fits(proposal) and is_warranted(proposal, trials, options.min_successes)
   }
@@ -64,7 +64,7 @@ internal fn propose_conditional<S: Subject>(
   // One equation may be proposed under hundreds of conditions, and is only run once.
   var agreements = Map<Law, BitSet?>()
   for edit subsearch in subsearches {
-    invariant are_under(subsearches, signature, conditions)
+    invariant are_under(subsearches, signature, listed)
     invariant are_partial(agreements, trials)
     invariant has_every_widening_in(proposals)
     invariant every proposal in proposals {
@@ -87,7 +87,7 @@ internal fn propose_conditional<S: Subject>(
       equation = law.equation()
       if not agreements.has(equation) { agreements[equation] = partial_agreement(trials, equation) }
       agreed = agreements[equation] else continue
-      wide_laws = conditions.widened(trials, law, agreed)
+      wide_laws = listed.widened(trials, law, agreed)
       prove signature.fits(law)
       prove every wide in wide_laws { signature.fits(wide) }
       prove every wide in wide_laws { is_warranted(wide, trials, options.min_successes) }
@@ -95,7 +95,7 @@ internal fn propose_conditional<S: Subject>(
     }
   }
 
-  widest(signature, trials, conditions, proposals.keys())
+  widest(signature, trials, listed, proposals.keys())
 }
 
 // Sides of one size may be found either way round. This always picks the same way, or an equation
@@ -120,12 +120,12 @@ internal spec fn is_warranted<S: Subject>(law: Law, trials: Trials<S>, min_succe
 internal spec fn are_under<S: Subject>(
   subsearches: [Subsearch<S>],
   signature: Signature,
-  conditions: Conditions,
+  listed: ConditionCalls,
 ) -> Bool {
   every subsearch in subsearches {
     subsearch.groups.catalog.signature == signature
       and not subsearch.calls.is_empty()
-      and every call in subsearch.calls { conditions.has(call) }
+      and every call in subsearch.calls { listed.has(call) }
   }
 }
 
@@ -137,14 +137,14 @@ spec fn are_partial<S: Subject>(agreements: Map<Law, BitSet?>, trials: Trials<S>
 }
 
 spec fn has_every_widening_in(proposals: Set<Law>) -> Bool {
-  every Conditions.widened(_, _, _, _) returned found {
+  every ConditionCalls.widened(_, _, _, _) returned found {
     every law in found { proposals.has(law) }
   }
 }
 
 // Each equation that was put under a condition is still under one.
 spec fn has_every_widening(proposals: [Law]) -> Bool {
-  every Conditions.widened(_, _, _, _) returned found {
+  every ConditionCalls.widened(_, _, _, _) returned found {
     every law in found {
       any proposal in proposals { proposal.equation() == law.equation() }
     }

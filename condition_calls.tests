@@ -42,22 +42,22 @@ fn trials_for(signature: Signature) -> Trials<Counting> {
   Trials(signature, Counting {}, _ => values.pop() else panic("too many"), 9)
 }
 
-// Lists conditions, with how many trials meet each.
-fn listed(max_condition_size: Int, min_successes: Int, edit budget: Budget) -> List<Text> {
+// Lists the calls, with how many trials meet each.
+fn counted_calls(max_condition_size: Int, min_successes: Int, edit budget: Budget) -> List<Text> {
   signature = signature_with("< odd")
   options = Options { max_condition_size, min_successes }
-  list_conditions(signature, trials_for(signature), options, edit budget).met
+  list_calls(signature, trials_for(signature), options, edit budget).met
     .map((call, met) => "{call}: {met.count()}")
 }
 
-fn conditions_of(signature: Signature) -> Conditions {
+fn calls_of(signature: Signature) -> ConditionCalls {
   var budget = Budget(1000)
-  list_conditions(signature, trials_for(signature), Options { min_successes: 1 }, edit budget)
+  list_calls(signature, trials_for(signature), Options { min_successes: 1 }, edit budget)
 }
 
-test "the widest conditions come first, and then the shortest" {
+test "the calls that are met most often come first, and then the shortest" {
   var budget = Budget(100)
-  expect listed(4, 3, edit budget) == [
+  expect counted_calls(4, 3, edit budget) == [
     "less(x) < x: 6", "less(y) < y: 6", "odd(x): 3", "odd(y): 3", "x < y: 3", "y < x: 3",
     "odd(less(x)): 3", "odd(less(y)): 3", "less(x) < y: 3", "less(y) < x: 3",
   ]
@@ -67,18 +67,18 @@ test "each call and each argument is paid for" {
   // Size 2 has two arguments and two calls of `odd`. Size 3 adds two more of each, and four of `<`.
   (size, cost) = each((0, 0), (1, 0), (2, 4), (3, 12))
   var budget = Budget(each(cost, 100))
-  _ = listed(size, 1, edit budget)
+  _ = counted_calls(size, 1, edit budget)
   expect budget.spent == cost and not budget.has_run_out
 }
 
 test "listing stops when the budget runs out" {
   var budget = Budget(3)
-  expect listed(100, 1, edit budget) == ["odd(x): 3"] and budget.has_run_out
+  expect counted_calls(100, 1, edit budget) == ["odd(x): 3"] and budget.has_run_out
 }
 
 test "a search isn't repeated for other names or the same trials, or made under what's always met" {
   signature = signature_with("< > <= below")
-  expect conditions_of(signature).by_trials(signature, 9).map((_, calls) => "{calls}")
+  expect calls_of(signature).to_search_under(signature, 9).map((_, calls) => "{calls}")
     == ["[x <= y]", "[x < y, below(x, y)]", "[x > y]"]
 }
 
@@ -92,7 +92,7 @@ test "a condition ensures just those that are met on all its trials" {
   )
 
   call = parse_law(signature, "x = y if {other}").condition else panic("it has one")
-  expect conditions_of(signature).ensures(parse_law(signature, "x = y if {own}"), call) == expected
+  expect calls_of(signature).ensures(parse_law(signature, "x = y if {own}"), call) == expected
 }
 
 test "widening a condition loses none of its trials" {
@@ -100,5 +100,5 @@ test "widening a condition loses none of its trials" {
   name = each("both_low", "both_high")
   laws = ["x, y", "y, x"].map(arguments => parse_law(signature, "x = y if {name}({arguments})"))
   trials = trials_for(signature)
-  expect conditions_of(signature).widened(trials, laws[0], trials.agreeing(laws[0])) == laws
+  expect calls_of(signature).widened(trials, laws[0], trials.agreeing(laws[0])) == laws
 }

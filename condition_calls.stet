@@ -1,4 +1,7 @@
 // Lists the calls of conditions that a law might depend on, and the trials that meet each.
+//
+// A user describes conditions, such as `<=`. What a law is under is a call of one, such as
+// `a <= b`.
 
 import bitset { BitSet }
 import ./budgets { Budget }
@@ -11,49 +14,46 @@ import ./signatures { Signature }
 import ./subjects { Subject }
 import ./trials { Trials }
 
-// The calls that enough trials meet, with those that the most do first.
-internal type Conditions { met: Map<Expression, BitSet> }
+// The calls that enough trials meet, with those that are met most often first.
+internal type ConditionCalls { met: Map<Expression, BitSet> }
 
 // Tries every call of up to `max_condition_size` symbols. An argument may be larger than any side,
 // so the arguments are enumerated and grouped here, and not by the search for laws.
-internal fn list_conditions<S: Subject>(
+internal fn list_calls<S: Subject>(
   signature: Signature,
   trials: Trials<S>,
   options: Options,
   edit budget: Budget,
-) -> Conditions {
+) -> ConditionCalls {
   claim result.are_usable(signature, trials, options.min_successes)
   claim budget.continues(old budget)
-  claim budget.spent == old budget.spent + Groups.place.calls.size + try_condition.calls.size
+  claim budget.spent == old budget.spent + Groups.place.calls.size + try_call.calls.size
   claim before Trials.meeting(_, call) { signature.is_condition(call) }
 
   needed_successes = options.needed_successes(trials.values.size)
   var arguments = Groups<S>.new(signature, trials.numbers()), found = List<(Expression, BitSet)>()
   for size in 1..options.max_condition_size + 1 {
     invariant budget.continues(old budget)
-    invariant budget.spent == old budget.spent + Groups.place.calls.size + try_condition.calls.size
+    invariant budget.spent == old budget.spent + Groups.place.calls.size + try_call.calls.size
     invariant every entry in found { is_usable(entry.0, signature, trials, options.min_successes) }
 
     for condition in signature.conditions {
       invariant budget.continues(old budget)
-      invariant budget.spent
-        == old budget.spent + Groups.place.calls.size + try_condition.calls.size
+      invariant budget.spent == old budget.spent + Groups.place.calls.size + try_call.calls.size
       invariant every entry in found {
         is_usable(entry.0, signature, trials, options.min_successes)
       }
 
       lists = arguments.catalog.argument_lists(condition.takes, size - 1, budget.worth_listing())
-      spec tried = try_condition.calls.size
+      spec tried = try_call.calls.size
       for at, ids in lists[..budget.spend(lists.size)] {
-        invariant try_condition.calls.size == tried + at
+        invariant try_call.calls.size == tried + at
         invariant every entry in found {
           is_usable(entry.0, signature, trials, options.min_successes)
         }
 
         call = arguments.catalog.expression(:call(condition.name, ids))
-        if try_condition(call, trials, options.min_successes) is some(met) {
-          found.push((call, met))
-        }
+        if try_call(call, trials, options.min_successes) is some(met) { found.push((call, met)) }
       }
     }
 
@@ -71,11 +71,11 @@ internal fn list_conditions<S: Subject>(
   }
 
   found.sort_by_int(((_, met)) => -met.count())
-  Conditions { met: Map.of_pairs(found) }
+  ConditionCalls { met: Map.of_pairs(found) }
 }
 
-// Returns the trials that meet a condition, or none if there are too few.
-internal fn try_condition<S: Subject>(
+// Returns the trials that meet a call, or none if there are too few.
+internal fn try_call<S: Subject>(
   call: Expression,
   trials: Trials<S>,
   min_successes: Int,
@@ -84,13 +84,13 @@ internal fn try_condition<S: Subject>(
   if met.size >= min_successes { BitSet.of(met) } else { none }
 }
 
-// Returns the conditions to search under, grouped by the trials that meet them. Of the calls that
-// differ only in their variables' names, just the widest is chosen. One that every trial meets is
-// never needed.
+// Returns the calls to search under, grouped by the trials that meet them. Of those that differ
+// only in their variables' names, just the one that's met most often is chosen. One that every
+// trial meets is never needed.
 //
 // A call can't be left out because another is met on the same trials. An equation's variables are
 // renamed, and the two may then be met on different ones.
-internal fn Conditions.by_trials(
+internal fn ConditionCalls.to_search_under(
   self,
   signature: Signature,
   trial_count: Size,
@@ -112,14 +112,14 @@ internal fn Conditions.by_trials(
 
 // Says whether every trial that meets the law's condition is known to meet this one. It only looks
 // them up, so that pruning never runs the subject's code.
-internal fn Conditions.ensures(self, law: Law, other: Expression) -> Bool {
+internal fn ConditionCalls.ensures(self, law: Law, other: Expression) -> Bool {
   own = law.condition else return false
   @met.get(own) is some(narrow) and @met.get(other) is some(wide) and wide.has_all(narrow)
 }
 
 // Returns the trials that meet a law's condition. Renaming its variables can give a call that
 // wasn't listed, and only then is it run.
-internal fn Conditions.meeting<S: Subject>(self, trials: Trials<S>, law: Law) -> BitSet {
+internal fn ConditionCalls.meeting<S: Subject>(self, trials: Trials<S>, law: Law) -> BitSet {
   call = law.condition else panic("the law has a condition")
   @met.get(call) else BitSet.of(trials.meeting(call))
 }
@@ -131,8 +131,9 @@ internal fn partial_agreement<S: Subject>(trials: Trials<S>, equation: Law) -> B
 }
 
 // Puts a proposal's equation under each condition that includes the proposal's own, has no
-// variables but the sides', and is only met on trials where they agree. The widest come first.
-internal fn Conditions.widened<S: Subject>(
+// variables but the sides', and is only met on trials where they agree. They keep the order of the
+// list.
+internal fn ConditionCalls.widened<S: Subject>(
   self,
   trials: Trials<S>,
   proposal: Law,
@@ -162,9 +163,9 @@ internal fn Conditions.widened<S: Subject>(
   laws
 }
 
-internal spec fn Conditions.has(self, call: Expression) -> Bool { @met.has(call) }
+internal spec fn ConditionCalls.has(self, call: Expression) -> Bool { @met.has(call) }
 
-internal spec fn Conditions.are_usable<S: Subject>(
+internal spec fn ConditionCalls.are_usable<S: Subject>(
   self,
   signature: Signature,
   trials: Trials<S>,
