@@ -9,7 +9,7 @@ import ./matching {
   Bindings, gives_condition, gives_sides, is_instance, keeps_types, only_applies, is_substitution,
 }
 import ./options { Options }
-import ./proposals { propose }
+import ./proposals { propose_plain }
 import ./pruning { Rules }
 import ./renaming { renamed }
 import ./signatures { Signature }
@@ -101,7 +101,7 @@ internal fn discover<S: Subject>(
     invariant has_considered_all_but([]) and has_every_new_law(laws)
     invariant every law in laws { signature.fits(law) and trials.holds(law) }
 
-    plain = propose(edit groups, trials, [], size, rules, options, edit budget)
+    plain = propose_plain(edit groups, trials, size, rules, options, edit budget)
     conditional = propose_conditional(
       edit subsearches,
       signature,

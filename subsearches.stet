@@ -7,7 +7,7 @@ import ./expressions { Expression, Law }
 import ./groups { Groups }
 import ./judging { judge }
 import ./options { Options }
-import ./proposals { propose }
+import ./proposals { find_equations }
 import ./pruning { Rules }
 import ./renaming { renamed, turned }
 import ./signatures { Signature }
@@ -73,10 +73,7 @@ internal fn propose_conditional<S: Subject>(
 
     invariant every renamed(_, _) returned narrow { narrow.condition is not none }
 
-    narrow_proposals =
-      propose(edit subsearch.groups, trials, subsearch.calls, size, rules, options, edit budget)
-
-    for narrow in narrow_proposals {
+    for narrow in subsearch.propose(trials, size, rules, options.pruning_effort, edit budget) {
       invariant are_partial(agreements, trials)
       invariant has_every_widening_in(proposals)
       invariant every proposal in proposals {
@@ -96,6 +93,40 @@ internal fn propose_conditional<S: Subject>(
   }
 
   widest(signature, trials, listed, proposals.keys())
+}
+
+// Goes through one more size, and proposes each equation that it finds under each of its calls.
+fn Subsearch.propose(
+  edit self,
+  trials: Trials<S>,
+  size: Int,
+  rules: Rules,
+  effort: Size,
+  edit budget: Budget,
+) -> Set<Law> {
+  spec signature = old @groups.catalog.signature
+
+  proved require every call in @calls { @groups.catalog.signature.is_condition(call) }
+
+  claim @groups.catalog.signature == signature and @calls == old @calls
+  claim every proposal in result { signature.fits(proposal) and proposal.condition is not none }
+  claim every renamed(_, _) returned proposal {
+    result.has(proposal) and proposal.condition is not none
+  }
+
+  claim budget.continues(old budget)
+  claim budget.spent == old budget.spent + Groups.place.calls.size
+
+  // A side can't fail on a trial that meets its law's condition, so it has to succeed on them all.
+  needed = @groups.trial_numbers.size
+  var proposals = Set<Law>()
+  for equation in find_equations(edit @groups, trials, size, needed, rules, effort, edit budget) {
+    for condition in @calls {
+      proposals.add(renamed(@groups.catalog.signature, Law { ..equation, condition }))
+    }
+  }
+
+  proposals
 }
 
 // Sides of one size may be found either way round. This always picks the same way, or an equation
