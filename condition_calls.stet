@@ -7,7 +7,6 @@ import bitset { BitSet }
 import ./budgets { Budget }
 import ./expressions { Expression, Law }
 import ./groups { Groups }
-import ./judging { judge }
 import ./options { Options }
 import ./renaming { with_first_names }
 import ./signatures { Signature }
@@ -15,7 +14,7 @@ import ./subjects { Subject }
 import ./trials { Trials }
 
 // The calls that enough trials meet, with those that are met most often first.
-internal type ConditionCalls { met: Map<Expression, BitSet> }
+internal type ConditionCalls { internal readonly met: Map<Expression, BitSet> }
 
 // Tries every call of up to `max_condition_size` symbols. An argument may be larger than any side,
 // so the arguments are enumerated and grouped here, and not by the search for laws.
@@ -124,45 +123,6 @@ internal fn ConditionCalls.meeting<S: Subject>(self, trials: Trials<S>, law: Law
   @met.get(call) else BitSet.of(trials.meeting(call))
 }
 
-// Returns the trials on which an equation's sides agree, or none if it needs no condition.
-internal fn partial_agreement<S: Subject>(trials: Trials<S>, equation: Law) -> BitSet? {
-  if judge(trials, Law { ..equation, may_fail: true }) is :passed { return none }
-  trials.agreeing(equation)
-}
-
-// Puts a proposal's equation under each condition that includes the proposal's own, has no
-// variables but the sides', and is only met on trials where they agree. They keep the order of the
-// list.
-internal fn ConditionCalls.widened<S: Subject>(
-  self,
-  trials: Trials<S>,
-  proposal: Law,
-  agreed: BitSet,
-) -> List<Law> {
-  proved require not trials.holds(Law { ..proposal, condition: none, may_fail: true })
-
-  claim every law in result {
-    law.condition is some(call)
-      and @has(call)
-      and law == Law { ..proposal, condition: call }
-      and is_called_for(law, trials)
-  }
-
-  equation = proposal.equation()
-  narrow = @meeting(trials, proposal)
-  variables = equation.variables()
-  var laws = List<Law>()
-  for call, met in @met {
-    if met.has_all(narrow)
-        and agreed.has_all(met)
-        and call.variables().all(name => variables.has(name)) {
-      laws.push(Law { ..equation, condition: call })
-    }
-  }
-
-  laws
-}
-
 internal spec fn ConditionCalls.has(self, call: Expression) -> Bool { @met.has(call) }
 
 internal spec fn ConditionCalls.are_usable<S: Subject>(
@@ -181,12 +141,4 @@ spec fn is_usable<S: Subject>(
   min_successes: Int,
 ) -> Bool {
   signature.is_condition(call) and trials.times_met(call) >= min_successes
-}
-
-// The equation is broken without the law's condition, even if both sides may fail, and the
-// condition has no variables but the sides'.
-internal spec fn is_called_for<S: Subject>(law: Law, trials: Trials<S>) -> Bool {
-  not trials.holds(Law { ..law, condition: none, may_fail: true }) and every name: Text {
-    if law.mentions(name) { law.left.mentions(name) or law.right.mentions(name) }
-  }
 }

@@ -1,5 +1,6 @@
 import ./reading { parse_law }
 import ./signatures { Condition, Function, Type }
+import ./widening { widened }
 
 // Numbers from 0 to 2, where `less` fails on 0.
 data Counting {}
@@ -100,5 +101,5 @@ test "widening a condition loses none of its trials" {
   name = each("both_low", "both_high")
   laws = ["x, y", "y, x"].map(arguments => parse_law(signature, "x = y if {name}({arguments})"))
   trials = trials_for(signature)
-  expect calls_of(signature).widened(trials, laws[0], trials.agreeing(laws[0])) == laws
+  expect widened(calls_of(signature), trials, laws[0], trials.agreeing(laws[0])) == laws
 }

@@ -14,8 +14,9 @@ import ./pruning { Rules }
 import ./renaming { renamed }
 import ./signatures { Signature }
 import ./subjects { Subject }
-import ./subsearches { is_warranted, propose_conditional, start_subsearches }
+import ./subsearches { propose_conditional, start_subsearches }
 import ./trials { Trials }
+import ./widening { is_warranted }
 import ./widest { widest }
 
 // A search that was cut short holds the size that it was on. Every smaller one was finished.

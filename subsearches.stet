@@ -1,18 +1,21 @@
 // Proposes laws with conditions, by repeating the search on the trials that meet each listed call.
+//
+// An equation that a subsearch finds may hold under other calls too. So widening.stet puts it under
+// all those that it can have, and widest.stet then leaves out the ones that add nothing.
 
-import bitset { BitSet }
 import ./budgets { Budget }
-import ./condition_calls { ConditionCalls, is_called_for, partial_agreement }
+import ./condition_calls { ConditionCalls }
 import ./expressions { Expression, Law }
 import ./groups { Groups }
 import ./judging { judge }
 import ./options { Options }
 import ./proposals { find_equations }
 import ./pruning { Rules }
-import ./renaming { renamed, turned }
+import ./renaming { renamed }
 import ./signatures { Signature }
 import ./subjects { Subject }
 import ./trials { Trials }
+import ./widening { Widener, has_every_widened_equation, has_every_widened_law, is_warranted }
 import ./widest { widest }
 
 // A search on some of the trials, and the calls of conditions that are met on just those.
@@ -50,7 +53,7 @@ internal fn propose_conditional<S: Subject>(
     signature.fits(proposal) and is_warranted(proposal, trials, options.min_successes)
   }
 
-  claim has_every_widening(result)
+  claim has_every_widened_equation(result)
   claim every widest(_, _, _, _) returned found { found == result }
   claim every renamed(_, _) returned narrow { narrow.condition is not none }
   claim budget.continues(old budget)
@@ -59,40 +62,20 @@ internal fn propose_conditional<S: Subject>(
   claim before Trials.agreeing(_, law) { signature.fits(law) }
   claim before Trials.meeting(_, call) { signature.is_condition(call) }
 
-  var proposals = Set<Law>()
-
-  // One equation may be proposed under hundreds of conditions, and is only run once.
-  var agreements = Map<Law, BitSet?>()
+  var widener = Widener()
   for edit subsearch in subsearches {
     invariant are_under(subsearches, signature, listed)
-    invariant are_partial(agreements, trials)
-    invariant has_every_widening_in(proposals)
-    invariant every proposal in proposals {
-      signature.fits(proposal) and is_warranted(proposal, trials, options.min_successes)
-    }
-
+    invariant widener.is_sound(signature, trials, listed) and has_every_widened_law(widener.laws)
     invariant every renamed(_, _) returned narrow { narrow.condition is not none }
 
     for narrow in subsearch.propose(trials, size, rules, options.pruning_effort, edit budget) {
-      invariant are_partial(agreements, trials)
-      invariant has_every_widening_in(proposals)
-      invariant every proposal in proposals {
-        signature.fits(proposal) and is_warranted(proposal, trials, options.min_successes)
-      }
+      invariant widener.is_sound(signature, trials, listed) and has_every_widened_law(widener.laws)
 
-      law = oriented(signature, narrow)
-      equation = law.equation()
-      if not agreements.has(equation) { agreements[equation] = partial_agreement(trials, equation) }
-      agreed = agreements[equation] else continue
-      wide_laws = listed.widened(trials, law, agreed)
-      prove signature.fits(law)
-      prove every wide in wide_laws { signature.fits(wide) }
-      prove every wide in wide_laws { is_warranted(wide, trials, options.min_successes) }
-      proposals.extend(wide_laws)
+      widener.widen(signature, trials, listed, narrow)
     }
   }
 
-  widest(signature, trials, listed, proposals.keys())
+  widest(signature, trials, listed, widener.laws.keys())
 }
 
 // Goes through one more size, and proposes each equation that it finds under each of its calls.
@@ -129,25 +112,6 @@ fn Subsearch.propose(
   proposals
 }
 
-// Sides of one size may be found either way round. This always picks the same way, or an equation
-// could be given under a narrow condition one way, and under a wider one the other.
-fn oriented(signature: Signature, law: Law) -> Law {
-  if law.left.symbol_count() > law.right.symbol_count() { return law }
-  other = turned(signature, law)
-  if rank(other) < rank(law) { other } else { law }
-}
-
-fn rank(law: Law) -> (Int, Text) { (law.left.depth(), "{law.left} = {law.right}") }
-
-// The law has a condition that it needs, and that this many trials meet.
-internal spec fn is_warranted<S: Subject>(law: Law, trials: Trials<S>, min_successes: Int) -> Bool {
-  opaque
-
-  law.condition is some(call)
-    and trials.times_met(call) >= min_successes
-    and is_called_for(law, trials)
-}
-
 internal spec fn are_under<S: Subject>(
   subsearches: [Subsearch<S>],
   signature: Signature,
@@ -157,27 +121,5 @@ internal spec fn are_under<S: Subject>(
     subsearch.groups.catalog.signature == signature
       and not subsearch.calls.is_empty()
       and every call in subsearch.calls { listed.has(call) }
-  }
-}
-
-// An equation only has a set of trials here if it needs a condition.
-spec fn are_partial<S: Subject>(agreements: Map<Law, BitSet?>, trials: Trials<S>) -> Bool {
-  every equation, agreed in agreements {
-    if agreed is not none { not trials.holds(Law { ..equation, may_fail: true }) }
-  }
-}
-
-spec fn has_every_widening_in(proposals: Set<Law>) -> Bool {
-  every ConditionCalls.widened(_, _, _, _) returned found {
-    every law in found { proposals.has(law) }
-  }
-}
-
-// Each equation that was put under a condition is still under one.
-spec fn has_every_widening(proposals: [Law]) -> Bool {
-  every ConditionCalls.widened(_, _, _, _) returned found {
-    every law in found {
-      any proposal in proposals { proposal.equation() == law.equation() }
-    }
   }
 }
