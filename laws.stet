@@ -5,6 +5,7 @@ pub module
 
 import ./counterexamples { comes_from_trials, fails_as_at_first, is_truthful }
 import ./expressions
+import ./findings
 import ./groups { Groups }
 import ./judging
 import ./options
@@ -56,8 +57,8 @@ pub fn Lab.new(
 pub fn Lab.discover(self, options: Options = Options {}) -> Discovery uses nothing {
   claim every law in result.laws { @trials.holds(law) }
   claim every law in result.laws { @signature.fits(law) }
-  claim search.has_no_instances(result.laws)
-  claim search.has_no_typed_instances(@signature, result.laws)
+  claim findings.has_no_instances(result.laws)
+  claim findings.has_no_typed_instances(@signature, result.laws)
   claim result.expressions_tried <= options.budget and result.laws.size <= options.max_laws
 
   // So what the search claims about how it ended holds here too.

@@ -2,15 +2,13 @@
 
 import ./budgets { Budget }
 import ./condition_calls { ConditionCalls, list_calls, try_call }
+import ./confirming { confirmed, has_enough_successes }
 import ./expressions { Law }
+import ./findings { Findings, has_no_instances }
 import ./groups { Groups }
 import ./judging { judge }
-import ./matching {
-  Bindings, gives_condition, gives_sides, is_instance, keeps_types, only_applies, is_substitution,
-}
 import ./options { Options }
 import ./proposals { propose_plain }
-import ./pruning { Rules }
 import ./renaming { renamed }
 import ./signatures { Signature }
 import ./subjects { Subject }
@@ -78,19 +76,23 @@ internal fn discover<S: Subject>(
   claim if result.ending is :too_many_laws(_) { result.laws.size == options.max_laws }
 
   // Each proposal is judged by the caller's own options.
-  claim before new_law(options: given) { given == options }
+  claim before Findings.account_for(effort: given) { given == options.pruning_effort }
+  claim before confirmed(options: given) { given == options }
 
   // Unless it says that there are too many laws, it looked at every proposal and left none out.
   claim if result.ending is not :too_many_laws(_) {
-    has_considered_all_but([]) and has_every_new_law(result.laws)
+    has_considered_all_but([]) and has_every_confirmed_law(result.laws)
   }
 
   // If it does say so, it really found one more.
   claim if result.ending is :too_many_laws(_) {
-    last new_law(laws: earlier) returned some(_) and earlier == result.laws
+    last Findings.account_for(earlier, unpruned, _, _, _) returned false
+      and earlier.laws == result.laws
+      and last confirmed(proposal, _, _) returned some(_)
+      and proposal == unpruned
   }
 
-  var laws = List<Law>(), rules = Rules(), budget = Budget(options.budget)
+  var findings = Findings(), budget = Budget(options.budget)
   listed = list_calls(signature, trials, options, edit budget)
   var subsearches = start_subsearches(signature, trials, listed)
   for size in 1..options.max_size + 1 {
@@ -98,18 +100,18 @@ internal fn discover<S: Subject>(
     invariant groups.has_finished(size - 1)
     invariant budget.total == options.budget
     invariant budget.spent == Groups.place.calls.size + try_call.calls.size
-    invariant has_no_instances(laws)
-    invariant has_considered_all_but([]) and has_every_new_law(laws)
-    invariant every law in laws { signature.fits(law) and trials.holds(law) }
+    invariant has_no_instances(findings.laws)
+    invariant has_considered_all_but([]) and has_every_confirmed_law(findings.laws)
+    invariant every law in findings.laws { signature.fits(law) and trials.holds(law) }
 
-    plain = propose_plain(edit groups, trials, size, rules, options, edit budget)
+    plain = propose_plain(edit groups, trials, size, findings.rules, options, edit budget)
     conditional = propose_conditional(
       edit subsearches,
       signature,
       trials,
       listed,
       size,
-      rules,
+      findings.rules,
       options,
       edit budget,
     )
@@ -120,78 +122,33 @@ internal fn discover<S: Subject>(
     }
 
     for at, proposal in preferred {
-      invariant has_no_instances(laws)
-      invariant has_considered_all_but(preferred[at..]) and has_every_new_law(laws)
-      invariant every law in laws { signature.fits(law) and trials.holds(law) }
+      invariant has_no_instances(findings.laws)
+      invariant has_considered_all_but(preferred[at..]) and has_every_confirmed_law(findings.laws)
+      invariant every law in findings.laws { signature.fits(law) and trials.holds(law) }
 
-      law = new_law(proposal, laws, rules, trials, options, signature, listed) else continue
-      if laws.size == options.max_laws {
-        return Discovery { laws, ending: :too_many_laws(size), expressions_tried: budget.spent }
+      if findings.account_for(proposal, signature, listed, options.pruning_effort) { continue }
+      law = confirmed(proposal, trials, options) else continue
+      if findings.laws.size == options.max_laws {
+        return Discovery {
+          laws: findings.laws,
+          ending: :too_many_laws(size),
+          expressions_tried: budget.spent,
+        }
       }
 
-      rules.learn(law)
-      laws.push(law)
+      findings.add(law)
     }
 
     if budget.has_run_out {
-      return Discovery { laws, ending: :out_of_budget(size), expressions_tried: budget.spent }
+      return Discovery {
+        laws: findings.laws,
+        ending: :out_of_budget(size),
+        expressions_tried: budget.spent,
+      }
     }
   }
 
-  Discovery { laws, ending: :complete, expressions_tried: budget.spent }
-}
-
-// Returns none if the proposal follows from the laws so far, or turns out not to hold.
-fn new_law<S: Subject>(
-  proposal: Law,
-  laws: [Law],
-  rules: Rules,
-  trials: Trials<S>,
-  options: Options,
-  signature: Signature,
-  listed: ConditionCalls,
-) -> Law? {
-  claim if result is some(law) {
-    if proposal.condition is none {
-      has_enough_successes(law, trials, options.min_successes)
-    } else {
-      law == proposal
-    }
-  }
-
-  // A proposal that has the evidence is only left out if pruning says so.
-  claim if is_supported(proposal, trials, options.min_successes) and result is none {
-    is_instance(law: proposal) returned true
-      or Rules.imply(law: proposal) returned true
-      or only_applies(law: proposal) returned true
-  }
-
-  claim if result is some(law) {
-    law.left == proposal.left
-      and law.right == proposal.right
-      and law.condition == proposal.condition
-  }
-
-  effort = options.pruning_effort
-  if laws.any(earlier => is_instance(proposal, earlier)) { return none }
-  if proposal.condition is not none and effort > 0 and only_applies(signature, proposal, laws) {
-    return none
-  }
-
-  if rules.imply(proposal, effort, call => listed.ensures(proposal, call)) { return none }
-  if proposal.condition is not none {
-    return if judge(trials, proposal) is :passed { proposal } else { none }
-  }
-
-  confirmed(proposal, trials, options.needed_successes(trials.values.size))
-}
-
-// A proposal has to be tried again, because renaming gave its variables other values. If it doesn't
-// pass now, it only held before by chance.
-fn confirmed<S: Subject>(proposal: Law, trials: Trials<S>, needed_successes: Int) -> Law? {
-  successes = trials.successes(proposal.left)
-  law = Law { ..proposal, may_fail: successes < trials.values.size }
-  if successes >= needed_successes and judge(trials, law) is :passed { law } else { none }
+  Discovery { laws: findings.laws, ending: :complete, expressions_tried: budget.spent }
 }
 
 // Orders the proposals of one size. General ones come first, so that their special cases are
@@ -216,62 +173,23 @@ spec fn has_evidence<S: Subject>(law: Law, trials: Trials<S>, min_successes: Int
   }
 }
 
-// A law says `unless both fail` just if a trial fails, and it then has this many that don't.
-spec fn has_enough_successes<S: Subject>(law: Law, trials: Trials<S>, min_successes: Int) -> Bool {
-  successes = trials.success_count(law.left)
-  if law.may_fail {
-    min_successes <= successes < trials.values.size
-  } else {
-    successes == trials.values.size
-  }
-}
-
-// The sides agree on every trial, and succeed on them all or on at least this many. A proposal with
-// a condition just has to hold, since its trials were counted before it was made.
-spec fn is_supported<S: Subject>(proposal: Law, trials: Trials<S>, min_successes: Int) -> Bool {
-  if proposal.condition is not none { return trials.holds(proposal) }
-  successes = trials.success_count(proposal.left)
-  trials.holds(Law { ..proposal, may_fail: true })
-    and (successes == trials.values.size or successes >= min_successes)
-}
-
-// No law is an earlier one with expressions put in place of its variables.
-internal spec fn has_no_instances(laws: [Law]) -> Bool {
-  every later in 0..laws.size {
-    every earlier in 0..later {
-      every bindings: Bindings { not is_substitution(laws[later], laws[earlier], bindings) }
-    }
-  }
-}
-
-// The same, judged by the signature's types and not by those that the laws name.
-internal spec fn has_no_typed_instances(signature: Signature, laws: [Law]) -> Bool {
-  every later in 0..laws.size {
-    every earlier in 0..later {
-      every bindings: Bindings {
-        not (keeps_types(signature, bindings)
-          and gives_sides(laws[earlier], bindings, laws[later])
-          and gives_condition(laws[earlier], bindings, laws[later]))
-      }
-    }
-  }
-}
-
-// Each proposal that has been made was given to `new_law`, unless it's one of those still waiting.
-// One with a condition is made when it's chosen as one of the widest.
+// Each proposal that has been made was pruned or run, unless it's one of those still waiting. One
+// with a condition is made when it's chosen as one of the widest.
 spec fn has_considered_all_but(waiting: [Law]) -> Bool {
   not (any renamed(_, _) returned proposal {
-    proposal.condition is none and not (waiting.has(proposal) or new_law(proposal: proposal) called)
+    proposal.condition is none and not (waiting.has(proposal) or was_considered(proposal))
   })
     and not (any widest(_, _, _, _) returned found {
-      any proposal in found {
-        not (waiting.has(proposal) or new_law(proposal: proposal) called)
-      }
+      any proposal in found { not (waiting.has(proposal) or was_considered(proposal)) }
     })
 }
 
-spec fn has_every_new_law(laws: [Law]) -> Bool {
-  every new_law(_, _, _, _, _, _, _) returned found {
+spec fn was_considered(proposal: Law) -> Bool {
+  Findings.account_for(proposal: proposal) returned true or confirmed(proposal: proposal) called
+}
+
+spec fn has_every_confirmed_law(laws: [Law]) -> Bool {
+  every confirmed(_, _, _) returned found {
     if found is some(law) { laws.has(law) }
   }
 }
