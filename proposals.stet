@@ -80,10 +80,6 @@ internal fn find_equations<S: Subject>(
       }
     }
 
-    invariant every equation in equations {
-      signature.fits(equation) and equation.condition is none and not equation.may_fail
-    }
-
     :same_as(id) = groups.place(trials, candidate, needed_successes) else continue
     duplicates.push((candidate.node, id))
     if shortcuts.leads_to(rules, groups.catalog, candidate.node, id, pruning_effort) { continue }

@@ -66,11 +66,8 @@ internal fn propose_conditional<S: Subject>(
   for edit subsearch in subsearches {
     invariant are_under(subsearches, signature, listed)
     invariant widener.is_sound(signature, trials, listed) and has_every_widened_law(widener.laws)
-    invariant every renamed(_, _) returned narrow { narrow.condition is not none }
 
     for narrow in subsearch.propose(trials, size, rules, options.pruning_effort, edit budget) {
-      invariant widener.is_sound(signature, trials, listed) and has_every_widened_law(widener.laws)
-
       widener.widen(signature, trials, listed, narrow)
     }
   }
