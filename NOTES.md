@@ -59,7 +59,6 @@ These are the ones that neither SPEC.md nor README.md gives.
   can say so because the condition has another variable. That can hide a true law.
 
 ### Replaying and kept text
-- One trial that meets a law's condition is enough for a replay, though a search asks for `min_successes`.
 - A change counts towards the 1,000 even if it repeats an earlier change or changes nothing.
 - A name can't be empty, `=` or `#`, begin with a byte order mark, or have a space, a comma or a
   parenthesis. Any other is allowed, even `if`.
