@@ -123,7 +123,7 @@ pub data Case {
   is_pruned: Bool,
 }
 
-// A law can't need a condition unless there are enough values and trials for some to meet it and
+// A law seldom needs a condition unless there are enough values and trials for some to meet it and
 // others not.
 pub type ConditionalCase = Case where it.a_size >= 2 and it.trial_count >= 8
 
